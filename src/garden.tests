@@ -1,0 +1,35 @@
+const shade = Spot { column: 7, row: 0 }
+const sun = Spot { column: 16, row: 6 }
+
+test "a bed costs its price, which digging it up refunds" {
+  var garden = Garden.empty(50)
+  garden.lay(sun, :melon)
+  expect garden.coins == 10
+  garden.dig_up(sun)
+  expect garden == Garden.empty(50)
+  expect garden.dig_up(sun) fails :no_bed
+}
+
+test "a bed needs a free tile, enough light and enough coins" {
+  var garden = Garden.empty(39)
+  expect garden.lay(floor.socket, :lettuce) fails :blocks_socket
+  expect garden.lay(shade, :tomato) fails :too_shady(:tomato)
+  expect garden.lay(sun, :melon) fails :costs(40)
+  garden.lay(sun, :tomato)
+  expect garden.lay(sun, :lettuce) fails :occupied
+}
+
+test "a harvest is paid for once" {
+  var garden = Garden.starter()
+  ripe = Spot { column: 4, row: 5 }
+  expect garden.tend(ripe, :harvest) == 2
+  expect garden.tend(ripe, :harvest) == 0 and garden.coins == 32
+}
+
+test "every crop is lost if nobody tends the garden" {
+  var garden = Garden.starter(), losses = 0
+  for _ in 0..1_440 { losses += garden.grow().size }
+
+  // The bed that starts ripe loses two: one rots, and the next one withers.
+  expect losses == garden.beds.size + 1
+}
