@@ -1,0 +1,44 @@
+// The three dials that the player can turn on each robot.
+import ./battery { Percent }
+
+pub table Dial     | lowest: Percent | highest: Percent | step: Int {
+  caution          | 0               | 40               | 5
+  generosity       | 0               | 100              | 10
+  preferred_charge | 50              | 100              | 5
+}
+
+pub data Temperament {
+  // The share of its battery that it keeps in reserve, on top of any estimate.
+  caution: Percent,
+  // The share of its battery that it would spend on a tow, and the minutes by which it would put
+  // off its turn for a friend.
+  generosity: Percent,
+  // It unplugs when its battery is this full.
+  preferred_charge: Percent,
+}
+
+pub fn Temperament.level(self, dial: Dial) -> Percent {
+  match dial {
+    :caution => @caution
+    :generosity => @generosity
+    :preferred_charge => @preferred_charge
+  }
+}
+
+// A dial stops at its ends.
+pub fn Temperament.turn(edit self, dial: Dial, steps: Int) {
+  level = (@level(dial) + steps * dial.step).clamp(dial.lowest, dial.highest)
+  match dial {
+    :caution => @caution = level
+    :generosity => @generosity = level
+    :preferred_charge => @preferred_charge = level
+  }
+}
+
+test "a dial moves by its step, stops at its ends and leaves the others alone" {
+  var temperament = Temperament { caution: 10, generosity: 50, preferred_charge: 80 }
+  temperament.turn(:caution, -9)
+  temperament.turn(:generosity, 1)
+  temperament.turn(:preferred_charge, 9)
+  expect temperament == Temperament { caution: 0, generosity: 60, preferred_charge: 100 }
+}
