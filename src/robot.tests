@@ -1,11 +1,7 @@
-import ./battery { Percent }
+import ./fixtures { robot_with, tiles_out }
 
 // Watering this takes 24 minutes and 25,600 joules, there and back.
-const watering = Job.chore(:water, Spot { column: 10, row: 3 })
-
-fn robot_with(percent: Percent, caution: Percent = 0) -> Robot {
-  Robot.new(Temperament { caution, generosity: 0, preferred_charge: 80 }, Battery.new(percent))
-}
+const watering = Job.chore(:water, tiles_out(10))
 
 fn accepts(take robot: Robot, turn_start: Int) -> Bool {
   robot.offer(watering, Turn { start: turn_start, length: 10 }, 0)

@@ -1,11 +1,4 @@
-fn schedule_of(turns: [(Int, Length)]) -> Schedule {
-  var schedule = Schedule.new()
-  for id, (start, length) in turns {
-    schedule.book(id, schedule.opening(id, start, length, length))
-  }
-
-  schedule
-}
+import ./fixtures { schedule_of }
 
 // Draws the first 20 minutes, with a digit for each one's holder.
 fn strip(schedule: Schedule) -> Text {

@@ -1,0 +1,27 @@
+// Robots and schedules that several modules' tests start from.
+import ./battery { Battery, Percent }
+import ./floor { Column, Spot }
+import ./robot { Robot }
+import ./schedule { Length, Schedule }
+import ./temperament { Temperament }
+
+// Returns the tile that's this many straight out from the socket.
+pub fn tiles_out(column: Column) -> Spot { Spot { column, row: floor.socket.row } }
+
+// Returns a robot with a new battery, which prefers to charge it to 80%.
+pub fn robot_with(
+  percent: Percent,
+  column: Column = 0,
+  caution: Percent = 0,
+  generosity: Percent = 0,
+) -> Robot {
+  temperament = Temperament { caution, generosity, preferred_charge: 80 }
+  Robot.new(temperament, Battery.new(percent), tiles_out(column))
+}
+
+// Each robot in order asks for a start and a length, and gets the first opening from there.
+pub fn schedule_of(turns: [(Int, Length)]) -> Schedule {
+  var booked = Schedule.new()
+  for id, (start, length) in turns { booked.book(id, booked.opening(id, start, length, length)) }
+  booked
+}
