@@ -41,7 +41,7 @@ pub fn sooner_turn(schedule: Schedule, id: RobotId, robot: Robot, now: Int) -> T
 
   held = try schedule.turns[id]
   home = robot.trip(none)
-  wanted = length_from(robot, robot.battery.charge - home.energy)
+  wanted = length_from(robot, robot.forecast(home, held.start, now))
   turn = soonest_turn(schedule, id, now + home.minutes, wanted)
   if turn.start <= held.start { turn } else { none }
 }

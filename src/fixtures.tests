@@ -1,6 +1,7 @@
-// Robots and schedules that several modules' tests start from.
+// Robots, schedules and gardens that several modules' tests start from.
 import ./battery { Battery, Percent }
 import ./floor { Column, Spot }
+import ./garden { Garden }
 import ./robot { Robot }
 import ./schedule { Length, Schedule }
 import ./temperament { Temperament }
@@ -24,4 +25,14 @@ pub fn schedule_of(turns: [(Int, Length)]) -> Schedule {
   var booked = Schedule.new()
   for id, (start, length) in turns { booked.book(id, booked.opening(id, start, length, length)) }
   booked
+}
+
+// Returns a garden with new lettuce beds, which need water, this many tiles out from the socket.
+pub fn garden_with(columns: [Column]) -> Garden {
+  var planted = Garden.empty(0)
+  for column in columns {
+    planted.lay(tiles_out(column), :lettuce) catch e { panic("can't lay a bed: {e}") }
+  }
+
+  planted
 }

@@ -48,6 +48,10 @@ pub fn Robot.is_docked(self) -> Bool { @state is :free and @spot == socket }
 
 pub fn Robot.reserve(self) -> Size { @battery.share(@temperament.caution) }
 
+pub fn Robot.is_charged(self) -> Bool {
+  @battery.charge >= @battery.share(@temperament.preferred_charge)
+}
+
 // Returns the friend that's on its hook.
 pub fn Robot.towed_friend(self) -> RobotId? {
   job = try @job()

@@ -1,0 +1,100 @@
+// The three robots and their book of turns. Each minute they plan, and then they act.
+import ./booking
+import ./chores
+import ./event { Event }
+import ./garden { Garden }
+import ./robot { Conditions, Job, Robot, is_covered }
+import ./schedule { RobotId, Schedule, robot_count }
+
+pub type Crew { pub readonly robots: [Robot; robot_count], pub readonly schedule: Schedule }
+
+pub fn Crew.new(robots: [Robot; robot_count]) -> Crew { Crew { robots, schedule: Schedule.new() } }
+
+pub fn Crew.is_charging(self, id: RobotId, now: Int) -> Bool {
+  @robots[id].is_docked() and @schedule.holder(now) == id
+}
+
+// Whether every robot that has a new job since `before`, or the same job and a new turn, has an
+// estimate that covers it until the turn that it now holds.
+pub spec fn Crew.has_covered_changes(self, before: Crew, now: Int) -> Bool {
+  every id in 0..robot_count {
+    if @robots[id].state is :busy(job) {
+      (@robots[id] == before.robots[id] and @schedule.turns[id] == before.schedule.turns[id])
+        or (@schedule.turns[id] is some(turn) and is_covered(@robots[id], job, turn, now))
+    }
+  }
+}
+
+// Lets each robot that's free book a turn and choose a job.
+pub fn Crew.plan(edit self, garden: Garden, now: Int) {
+  claim @has_covered_changes(old self, now)
+  claim every id in 0..robot_count { @robots[id].battery == (old @robots)[id].battery }
+
+  for id in 0..robot_count {
+    match @robots[id].state {
+      :free => @plan_for(id, garden, now)
+      :busy(_) => {}
+      :stranded(_) => @schedule.release(id)
+    }
+  }
+}
+
+fn Crew.plan_for(edit self, id: RobotId, garden: Garden, now: Int) {
+  if @needs_new_turn(id, now) {
+    @schedule.book(id, booking.next_turn(@schedule, id, @robots[id], now))
+  }
+
+  if @is_charging(id, now) { return }
+
+  jobs = chores.ranked(garden, @robots[id].spot, @robots.filter_map(other => other.job()))
+  for job in jobs {
+    if @offer(id, job, now) { return }
+  }
+
+  if booking.wants_charge(@robots[id], not jobs.is_empty()) { @hurry(id, now) }
+}
+
+// A robot that has its preferred charge gives up the rest of its turn.
+fn Crew.needs_new_turn(self, id: RobotId, now: Int) -> Bool {
+  turn = @schedule.turns[id] else return true
+  turn.end() <= now or (turn.start <= now and @robots[id].is_charged())
+}
+
+// Offers a job with the turn that the robot holds, and then with one that's timed for the job.
+fn Crew.offer(edit self, id: RobotId, job: Job, now: Int) -> Bool {
+  if @schedule.turns[id] is some(held) and @robots[id].offer(job, held, now) { return true }
+
+  moved = booking.turn_after(@schedule, id, @robots[id], job, now) else return false
+  if not @robots[id].offer(job, moved, now) { return false }
+  @schedule.book(id, moved)
+  true
+}
+
+fn Crew.hurry(edit self, id: RobotId, now: Int) {
+  if booking.sooner_turn(@schedule, id, @robots[id], now) is some(turn) { @schedule.book(id, turn) }
+}
+
+// Spends the minute `now` as planned.
+pub fn Crew.act(edit self, edit garden: Garden, now: Int, is_cold: Bool, edit events: List<Event>) {
+  claim every id in 0..robot_count {
+    if @robots[id].battery.charge > (old @robots)[id].battery.charge { @schedule.holds(id, now) }
+  }
+
+  for id in 0..robot_count {
+    if @is_charging(id, now) {
+      @robots[id].charge()
+    } else {
+      @work(id, edit garden, is_cold, edit events)
+    }
+  }
+}
+
+fn Crew.work(edit self, id: RobotId, edit garden: Garden, is_cold: Bool, edit events: List<Event>) {
+  finished = @robots[id].act(Conditions { is_muddy: garden.is_muddy(@robots[id].spot), is_cold })
+  if finished is some(job) and job.work is :chore(chore) {
+    coins = garden.tend(job.spot, chore)
+    if coins > 0 { events.push(:earned(coins)) }
+  }
+
+  if @robots[id].state is :stranded(0) { events.push(:stranded(id)) }
+}

@@ -1,0 +1,5 @@
+// Things that happen in the greenhouse which the player would want to hear about.
+import ./bed { Crop, Loss }
+import ./schedule { RobotId }
+
+pub type Event = earned(coins: Size) | lost(Crop, Loss) | stranded(RobotId)
