@@ -5,6 +5,7 @@ import ./event { Event }
 import ./garden { Garden }
 import ./robot { Conditions, Job, Robot, is_covered }
 import ./schedule { RobotId, Schedule, robot_count }
+import ./trade
 
 pub type Crew { pub readonly robots: [Robot; robot_count], pub readonly schedule: Schedule }
 
@@ -26,20 +27,20 @@ pub spec fn Crew.has_covered_changes(self, before: Crew, now: Int) -> Bool {
 }
 
 // Lets each robot that's free book a turn and choose a job.
-pub fn Crew.plan(edit self, garden: Garden, now: Int) {
+pub fn Crew.plan(edit self, garden: Garden, now: Int, edit events: List<Event>) {
   claim @has_covered_changes(old self, now)
   claim every id in 0..robot_count { @robots[id].battery == (old @robots)[id].battery }
 
   for id in 0..robot_count {
     match @robots[id].state {
-      :free => @plan_for(id, garden, now)
+      :free => @plan_for(id, garden, now, edit events)
       :busy(_) => {}
       :stranded(_) => @schedule.release(id)
     }
   }
 }
 
-fn Crew.plan_for(edit self, id: RobotId, garden: Garden, now: Int) {
+fn Crew.plan_for(edit self, id: RobotId, garden: Garden, now: Int, edit events: List<Event>) {
   if @needs_new_turn(id, now) {
     @schedule.book(id, booking.next_turn(@schedule, id, @robots[id], now))
   }
@@ -51,7 +52,7 @@ fn Crew.plan_for(edit self, id: RobotId, garden: Garden, now: Int) {
     if @offer(id, job, now) { return }
   }
 
-  if booking.wants_charge(@robots[id], not jobs.is_empty()) { @hurry(id, now) }
+  if booking.wants_charge(@robots[id], not jobs.is_empty()) { @hurry(id, now, edit events) }
 }
 
 // A robot that has its preferred charge gives up the rest of its turn.
@@ -70,8 +71,17 @@ fn Crew.offer(edit self, id: RobotId, job: Job, now: Int) -> Bool {
   true
 }
 
-fn Crew.hurry(edit self, id: RobotId, now: Int) {
+// Moves the robot's turn up into free minutes, and then asks its friends for a sooner one still.
+fn Crew.hurry(edit self, id: RobotId, now: Int, edit events: List<Event>) {
   if booking.sooner_turn(@schedule, id, @robots[id], now) is some(turn) { @schedule.book(id, turn) }
+
+  for giver in 0..robot_count {
+    if trade.negotiate(@schedule, @robots, id, giver, now) is some(agreed) {
+      @schedule = agreed
+      events.push(:traded(id, giver))
+      return
+    }
+  }
 }
 
 // Spends the minute `now` as planned.

@@ -4,7 +4,7 @@ type Scene { crew: Crew, garden: Garden = Garden.empty(0), now: Int = 0, events:
 
 fn Scene.run(edit self, minutes: Size) {
   for _ in 0..minutes {
-    @crew.plan(@garden, @now)
+    @crew.plan(@garden, @now, edit @events)
     @crew.act(edit @garden, @now, false, edit @events)
     @now += 1
   }
@@ -50,4 +50,12 @@ test "a robot that runs flat is stranded, and gives up its turn" {
   scene.run(10)
   expect scene.events == [:stranded(0)] and scene.crew.robots[0].spot == tiles_out(7)
   expect scene.crew.schedule.turns[0] is none
+}
+
+test "when two robots ask for the same turn in the same minute, just one gets it" {
+  robots = [robot_with(5), robot_with(5), robot_with(70, generosity: 100)]
+  var scene = Scene { crew: Crew { robots, schedule: schedule_of([(25, 30), (55, 30), (5, 20)]) } }
+  scene.run(1)
+  expect scene.events == [:traded(0, 2), :traded(1, 2)]
+  expect scene.crew.schedule.turns.map(turn => turn?.start) == [5, 35, 66]
 }

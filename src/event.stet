@@ -2,4 +2,8 @@
 import ./bed { Crop, Loss }
 import ./schedule { RobotId }
 
-pub type Event = earned(coins: Size) | lost(Crop, Loss) | stranded(RobotId)
+pub type Event =
+  | earned(coins: Size)
+  | lost(Crop, Loss)
+  | traded(asker: RobotId, giver: RobotId)
+  | stranded(RobotId)

@@ -94,3 +94,40 @@ pub fn Schedule.book(edit self, id: RobotId, turn: Turn) {
 }
 
 pub fn Schedule.release(edit self, id: RobotId) { @turns[id] = none }
+
+// Returns the schedule in which the asker starts when the giver would have, and the giver comes
+// after it. Each keeps its own length, as far as the third robot's turn leaves room for that.
+pub fn Schedule.traded(self, asker: RobotId, giver: RobotId) -> Schedule? {
+  claim (result is not none)
+    == (@turns[asker] is some(later)
+      and @turns[giver] is some(earlier)
+      and earlier.start < later.start)
+  claim if result is some(next)
+      and @turns[asker] is some(later)
+      and @turns[giver] is some(earlier) {
+    next.turns[asker] is some(first)
+      and next.turns[giver] is some(second)
+      and first.start == earlier.start
+      and second.start >= first.start + first.length
+      and min(first.length, second.length) >= min(earlier.length, later.length)
+  }
+
+  claim if result is some(next) {
+    every id in 0..robot_count { id == asker or id == giver or next.turns[id] == @turns[id] }
+  }
+
+  later = try @turns[asker]
+  earlier = try @turns[giver]
+  if earlier.start >= later.start { return none }
+
+  shortest = min(earlier.length, later.length)
+  var next = self
+  next.release(giver)
+  next.book(asker, Turn {
+    start: earlier.start,
+    length: next.room(asker, earlier.start, later.length),
+  })
+
+  next.book(giver, next.opening(giver, earlier.start, shortest, earlier.length))
+  next
+}

@@ -34,3 +34,16 @@ test "a released turn is free again" {
   schedule.release(0)
   expect strip(schedule) == "...111.............."
 }
+
+test "neighbors that trade keep their own lengths" {
+  expect schedule_of([(0, 2), (2, 6), (8, 3)]).traded(1, 0).map(strip) == "11111100222........."
+}
+
+test "a long turn that's traded into a short one stops at the third robot's" {
+  expect schedule_of([(0, 2), (2, 3), (5, 6)]).traded(2, 0).map(strip) == "2211100............."
+}
+
+test "a robot can't trade with itself, for a later turn or with no turn" {
+  (asker, giver) = each((0, 0), (0, 1), (2, 0), (0, 2))
+  expect schedule_of([(0, 2), (2, 3)]).traded(asker, giver) is none
+}
