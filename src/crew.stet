@@ -2,7 +2,9 @@
 import ./booking
 import ./chores
 import ./event { Event }
+import ./floor
 import ./garden { Garden }
+import ./rescue
 import ./robot { Conditions, Job, Robot, is_covered }
 import ./schedule { RobotId, Schedule, robot_count }
 import ./trade
@@ -47,7 +49,10 @@ fn Crew.plan_for(edit self, id: RobotId, garden: Garden, now: Int, edit events: 
 
   if @is_charging(id, now) { return }
 
-  jobs = chores.ranked(garden, @robots[id].spot, @robots.filter_map(other => other.job()))
+  // A robot that would tow a friend, but can't afford to yet, charges before it does any chores.
+  tows = rescue.tows_for(@robots, @robots[id])
+  taken = @robots.filter_map(other => other.job())
+  jobs = if tows.is_empty() { chores.ranked(garden, @robots[id].spot, taken) } else { tows }
   for job in jobs {
     if @offer(id, job, now) { return }
   }
@@ -101,10 +106,25 @@ pub fn Crew.act(edit self, edit garden: Garden, now: Int, is_cold: Bool, edit ev
 
 fn Crew.work(edit self, id: RobotId, edit garden: Garden, is_cold: Bool, edit events: List<Event>) {
   finished = @robots[id].act(Conditions { is_muddy: garden.is_muddy(@robots[id].spot), is_cold })
-  if finished is some(job) and job.work is :chore(chore) {
-    coins = garden.tend(job.spot, chore)
-    if coins > 0 { events.push(:earned(coins)) }
-  }
-
+  if finished is some(job) { @finish(id, job, edit garden, edit events) }
+  if @robots[id].towed_friend() is some(friend) { @robots[friend].carry_to(@robots[id].spot) }
   if @robots[id].state is :stranded(0) { events.push(:stranded(id)) }
+
+  if rescue.needs_gardener(@robots, id) {
+    @robots[id].carry_to(floor.socket)
+    events.push(:wheeled_home(id))
+  }
+}
+
+fn Crew.finish(edit self, id: RobotId, job: Job, edit garden: Garden, edit events: List<Event>) {
+  match job.work {
+    :chore(chore) => {
+      coins = garden.tend(job.spot, chore)
+      if coins > 0 { events.push(:earned(coins)) }
+    }
+    :tow(friend) => {
+      @robots[friend].carry_to(floor.socket)
+      events.push(:towed_home(id, friend))
+    }
+  }
 }

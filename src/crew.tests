@@ -59,3 +59,45 @@ test "when two robots ask for the same turn in the same minute, just one gets it
   expect scene.events == [:traded(0, 2), :traded(1, 2)]
   expect scene.crew.schedule.turns.map(turn => turn?.start) == [5, 35, 66]
 }
+
+test "one of two generous friends tows a stranded robot home, where it charges" {
+  kind = robot_with(80, generosity: 20)
+  var scene = Scene { crew: Crew.new([robot_with(1, column: 9), kind, kind]) }
+  scene.run(14)
+  expect scene.crew.robots.map(robot => robot.spot.column) == [4, 4, 0]
+
+  scene.run(20)
+  expect scene.events == [:stranded(0), :towed_home(1, 0)]
+  expect scene.crew.robots[0].battery.percent() > 40
+}
+
+test "a friend that can't afford a tow charges, and then goes" {
+  robots = [robot_with(1, column: 22), robot_with(20, generosity: 50), robot_with(80)]
+  var scene = Scene { crew: Crew.new(robots) }
+  scene.run(20)
+  expect scene.crew.is_charging(1, scene.now)
+  scene.run(60)
+  expect scene.events.has(:towed_home(1, 0))
+}
+
+test "the gardener fetches a robot that's too far for its friends' generosity" {
+  stingy = robot_with(80, generosity: 10)
+  var scene = Scene { crew: Crew.new([robot_with(1, column: 9), stingy, stingy]) }
+  scene.run(241)
+  expect scene.events == [:stranded(0)]
+  scene.run(1)
+  expect scene.events.last() == :wheeled_home(0) and scene.crew.robots[0].is_docked()
+}
+
+test "all three get home even if they're stranded at once" {
+  var scene = Scene { crew: Crew.new([robot_with(1, column: 9, generosity: 100); 3]) }
+  scene.run(400)
+  expect scene.crew.robots.all(robot => robot.is_docked() and robot.battery.percent() > 50)
+}
+
+test "a robot that could never afford a tow gets on with its chores" {
+  robots = [robot_with(0, column: 23), robot_with(80, caution: 40, generosity: 100), robot_with(1)]
+  var scene = Scene { crew: Crew.new(robots), garden: garden_with([1, 2, 3]) }
+  scene.run(20)
+  expect scene.garden.beds.all((_, bed) => not bed.needs(:water))
+}

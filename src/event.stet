@@ -7,3 +7,5 @@ pub type Event =
   | lost(Crop, Loss)
   | traded(asker: RobotId, giver: RobotId)
   | stranded(RobotId)
+  | towed_home(helper: RobotId, friend: RobotId)
+  | wheeled_home(RobotId)
