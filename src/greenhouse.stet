@@ -1,0 +1,69 @@
+// The whole simulation, which advances a minute at a time. Nothing in it is random.
+import ./battery { Battery }
+import ./booking
+import ./crew { Crew }
+import ./event { Event }
+import ./garden { Garden }
+import ./journal { Activity, Journal, Reading, minutes_per_day }
+import ./robot { Robot }
+import ./schedule { RobotId, robot_count }
+import ./temperament { Temperament }
+
+const dawn = 6 * 60
+const dusk = 21 * 60
+
+pub type Greenhouse {
+  pub readonly now: Size,
+  pub readonly crew: Crew,
+  pub readonly garden: Garden,
+  pub readonly journal: Journal,
+}
+
+// One robot starts out reckless, one fussy and one selfish, so that there's something to improve.
+pub fn Greenhouse.new() -> Greenhouse {
+  robots = [
+    Robot.new(Temperament { caution: 5, generosity: 60, preferred_charge: 70 }, Battery.new(40)),
+    Robot.new(Temperament { caution: 30, generosity: 90, preferred_charge: 100 }, Battery.new(65)),
+    Robot.new(Temperament { caution: 15, generosity: 20, preferred_charge: 90 }, Battery.new(90)),
+  ]
+  Greenhouse { now: dawn, crew: Crew.new(robots), garden: Garden.starter(), journal: Journal.new() }
+}
+
+pub fn Greenhouse.is_night(self) -> Bool { not (dawn <= @now % minutes_per_day < dusk) }
+
+pub spec fn Greenhouse.has_charged(self, id: RobotId, before: Greenhouse) -> Bool {
+  @crew.robots[id].battery.charge > before.crew.robots[id].battery.charge
+}
+
+pub fn Greenhouse.tick(edit self) {
+  // A robot only gains charge in a minute that it holds, and no two gain it in the same minute.
+  claim every id in 0..robot_count {
+    if @has_charged(id, old self) { @crew.schedule.holds(id, old @now) }
+  }
+
+  claim every a in 0..robot_count {
+    every b in 0..a {
+      not (@has_charged(a, old self) and @has_charged(b, old self))
+    }
+  }
+
+  var events = List<Event>()
+  @crew.plan(@garden, @now, edit events)
+  readings = [@reading(0), @reading(1), @reading(2)]
+  @crew.act(edit @garden, @now, @is_night(), edit events)
+  for (crop, loss) in @garden.grow() { events.push(:lost(crop, loss)) }
+  @journal.record(@now, readings, events)
+  @now += 1
+}
+
+fn Greenhouse.reading(self, id: RobotId) -> Reading {
+  Reading { activity: @activity(id), percent: @crew.robots[id].battery.percent() }
+}
+
+pub fn Greenhouse.activity(self, id: RobotId) -> Activity {
+  robot = @crew.robots[id]
+  if robot.state is :stranded(_) { return :stranded }
+  if not robot.is_docked() { return :working }
+  if @crew.is_charging(id, @now) { return :charging }
+  if booking.wants_charge(robot, is_work_waiting: false) { :queuing } else { :resting }
+}

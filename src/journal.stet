@@ -1,0 +1,56 @@
+// What has happened lately: the last day, minute by minute, and the latest news.
+import ./event { Event }
+import ./schedule { RobotId, robot_count }
+
+pub const minutes_per_day = 24 * 60
+const news_kept = 20
+
+// A robot at the socket is `queuing` if it's low and it isn't its turn.
+pub type Activity = working | charging | queuing | resting | stranded
+
+pub data Reading { activity: Activity, percent: Int }
+pub data News { minute: Int, event: Event }
+
+data Entry { readings: [Reading; robot_count], coins: Int = 0, losses: Int = 0 }
+
+// `best_day` is the most coins that any 24 hours have earned.
+pub type Journal { day: Deque<Entry>, pub readonly news: List<News>, pub readonly best_day: Int }
+
+pub fn Journal.new() -> Journal { Journal { day: Deque(), news: [], best_day: 0 } }
+
+pub fn Journal.record(edit self, minute: Int, readings: [Reading; robot_count], events: [Event]) {
+  var entry = Entry { readings, losses: events.count(happened => happened is :lost(_, _)) }
+  for happened in events {
+    if happened is :earned(coins) {
+      entry.coins += coins
+    } else {
+      @news.push(News { minute, event: happened })
+    }
+  }
+
+  @day.push_back(entry)
+  if @day.size > minutes_per_day { _ = @day.pop_front() }
+  if @news.size > news_kept { @news.remove_range(0, @news.size - news_kept) }
+  @best_day = max(@best_day, @coins_in_last_day())
+}
+
+pub fn Journal.coins_in_last_day(self) -> Int { @day.map(entry => entry.coins).sum() }
+
+pub fn Journal.losses_in_last_day(self) -> Int { @day.map(entry => entry.losses).sum() }
+
+// The minute that has just passed was 1 minute ago.
+pub fn Journal.reading(self, id: RobotId, minutes_ago: Int) -> Reading? {
+  (try @day.get(@day.size - minutes_ago)).readings[id]
+}
+
+pub fn Journal.queuing_percent(self, id: RobotId) -> Int {
+  @percent_of_day(entry => entry.readings[id].activity is :queuing)
+}
+
+pub fn Journal.socket_percent(self) -> Int {
+  @percent_of_day(entry => entry.readings.any(reading => reading.activity is :charging))
+}
+
+fn Journal.percent_of_day(self, matches: fn(Entry) -> Bool) -> Int {
+  if @day.is_empty() { 0 } else { @day.count(matches) * 100 / @day.size }
+}

@@ -1,0 +1,30 @@
+const resting = Reading { activity: :resting, percent: 80 }
+
+test "earnings and losses drop out after a day, but the best day stays" {
+  var journal = Journal.new()
+  journal.record(0, [resting; 3], [:earned(6), :earned(2), :lost(:melon, :rotted)])
+  for minute in 1..1_440 { journal.record(minute, [resting; 3], []) }
+  expect journal.coins_in_last_day() == 8 and journal.losses_in_last_day() == 1
+
+  journal.record(1_440, [resting; 3], [])
+  expect journal.coins_in_last_day() == 0 and journal.losses_in_last_day() == 0
+  expect journal.best_day == 8
+}
+
+test "shares are of the minutes so far" {
+  var journal = Journal.new()
+  expect journal.socket_percent() == 0
+
+  charging = Reading { activity: :charging, percent: 30 }
+  journal.record(0, [charging, Reading { activity: :queuing, percent: 9 }, resting], [])
+  for minute in 1..4 { journal.record(minute, [resting; 3], []) }
+  expect journal.socket_percent() == 25
+  expect journal.queuing_percent(0) == 0 and journal.queuing_percent(1) == 25
+  expect journal.reading(0, 4) == charging and journal.reading(0, 5) is none
+}
+
+test "only the latest news is kept" {
+  var journal = Journal.new()
+  for minute in 0..50 { journal.record(minute, [resting; 3], [:stranded(0)]) }
+  expect journal.news.size == 20 and journal.news.last()?.minute == 49
+}
