@@ -66,6 +66,8 @@ pub fn Battery.drained(self, demand: Size) -> Battery {
   Battery { charge, capacity: max(@capacity - wear, worn_out_capacity) }
 }
 
+pub fn Battery.renewed(self) -> Battery { Battery { ..self, capacity: new_capacity } }
+
 // Returns how long it would take at the socket to get this full.
 pub fn Battery.minutes_to(self, percent: Percent) -> Size {
   var battery = self, minutes = 0

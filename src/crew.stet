@@ -2,11 +2,12 @@
 import ./booking
 import ./chores
 import ./event { Event }
-import ./floor
+import ./floor { Spot }
 import ./garden { Garden }
 import ./rescue
 import ./robot { Conditions, Job, Robot, is_covered }
 import ./schedule { RobotId, Schedule, robot_count }
+import ./temperament { Dial }
 import ./trade
 
 pub type Crew { pub readonly robots: [Robot; robot_count], pub readonly schedule: Schedule }
@@ -15,6 +16,18 @@ pub fn Crew.new(robots: [Robot; robot_count]) -> Crew { Crew { robots, schedule:
 
 pub fn Crew.is_charging(self, id: RobotId, now: Int) -> Bool {
   @robots[id].is_docked() and @schedule.holder(now) == id
+}
+
+pub fn Crew.turn_dial(edit self, id: RobotId, dial: Dial, steps: Int) {
+  @robots[id].temperament.turn(dial, steps)
+}
+
+pub fn Crew.renew_battery(edit self, id: RobotId) { @robots[id].renew_battery() }
+
+pub fn Crew.drop_chores_at(edit self, spot: Spot) {
+  for edit robot in @robots {
+    if robot.job() is some(job) and job.work is :chore(_) and job.spot == spot { robot.drop_job() }
+  }
 }
 
 // Whether every robot that has a new job since `before`, or the same job and a new turn, has an

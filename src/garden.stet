@@ -1,10 +1,9 @@
 // The beds that the player has laid out, and the coins that they earn.
 import ./bed { Bed, Chore, Crop, Loss }
 import ./floor { Spot }
+import ./refusal { Refusal }
 
 pub type Garden { pub readonly beds: Map<Spot, Bed>, pub readonly coins: Size }
-
-pub type Refusal = blocks_socket | occupied | too_shady(Crop) | no_bed | costs(Size)
 
 pub fn Garden.empty(coins: Size) -> Garden { Garden { beds: Map(), coins } }
 

@@ -1,13 +1,18 @@
 // The whole simulation, which advances a minute at a time. Nothing in it is random.
 import ./battery { Battery }
+import ./bed { Crop }
 import ./booking
 import ./crew { Crew }
 import ./event { Event }
+import ./floor { Spot }
 import ./garden { Garden }
 import ./journal { Activity, Journal, Reading, minutes_per_day }
+import ./refusal { Refusal }
 import ./robot { Robot }
 import ./schedule { RobotId, robot_count }
-import ./temperament { Temperament }
+import ./temperament { Dial, Temperament }
+
+pub const battery_price = 90
 
 const dawn = 6 * 60
 const dusk = 21 * 60
@@ -66,4 +71,23 @@ pub fn Greenhouse.activity(self, id: RobotId) -> Activity {
   if not robot.is_docked() { return :working }
   if @crew.is_charging(id, @now) { return :charging }
   if booking.wants_charge(robot, is_work_waiting: false) { :queuing } else { :resting }
+}
+
+pub fn Greenhouse.lay(edit self, spot: Spot, crop: Crop) { @garden.lay(spot, crop) }
+
+pub fn Greenhouse.dig_up(edit self, spot: Spot) {
+  @garden.dig_up(spot)
+  @crew.drop_chores_at(spot)
+}
+
+pub fn Greenhouse.turn_dial(edit self, id: RobotId, dial: Dial, steps: Int) {
+  @crew.turn_dial(id, dial, steps)
+}
+
+pub fn Greenhouse.buy_battery(edit self, id: RobotId) {
+  claim every other in 0..robot_count { not @has_charged(other, old self) }
+
+  if @crew.robots[id].battery.health() == 100 { fail Refusal.battery_is_new }
+  @garden.spend(battery_price)
+  @crew.renew_battery(id)
 }

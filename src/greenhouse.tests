@@ -1,3 +1,6 @@
+import ./battery { Capacity, Percent }
+import ./floor { Column }
+
 fn Greenhouse.run(edit self, minutes: Size) {
   for _ in 0..minutes { @tick() }
 }
@@ -16,4 +19,126 @@ test "night lasts from nine to six" {
     now => Greenhouse { ..Greenhouse.new(), now }.is_night()
   )
   expect nights == [true, false, false, true, true, false]
+}
+
+test "a battery can be bought once the old one is worn and there are coins for it" {
+  var greenhouse = Greenhouse.new()
+  expect greenhouse.buy_battery(0) fails :battery_is_new
+  greenhouse.run(2 * minutes_per_day)
+  greenhouse.garden = Garden.empty(89)
+  expect greenhouse.buy_battery(0) fails :costs(90)
+
+  greenhouse.garden = Garden.empty(90)
+  before = greenhouse
+  greenhouse.buy_battery(0)
+  expect greenhouse.garden.coins == 0
+  expect greenhouse.crew.robots[0].battery.health() == 100
+  expect greenhouse.crew.robots[0].battery.charge == before.crew.robots[0].battery.charge
+}
+
+test "a robot turns back if its bed is dug up" {
+  var greenhouse = Greenhouse.new()
+  greenhouse.run(1)
+  job = greenhouse.crew.robots[0].job() else panic("the first robot has no chore")
+  greenhouse.dig_up(job.spot)
+  expect greenhouse.crew.robots[0].state is :free
+}
+
+// Returns a greenhouse with three like robots, and a bed on every tile of these columns.
+fn planted(
+  crop: Crop,
+  columns: [Column],
+  temperament: Temperament,
+  capacity: Capacity = battery.new_capacity,
+) -> Greenhouse {
+  var beds = Garden.empty(10_000)
+  for column in columns {
+    for row in 0..floor.rows { beds.lay(Spot { column, row }, crop) }
+  }
+
+  robots = [Robot.new(temperament, Battery.new(70, capacity)); 3]
+  Greenhouse { ..Greenhouse.new(), crew: Crew.new(robots), garden: beds }
+}
+
+const steady = Temperament { caution: 20, generosity: 60, preferred_charge: 85 }
+
+fn third_days_coins(temperament: Temperament) -> Int {
+  var greenhouse = planted(:tomato, [8, 9, 10, 11, 12, 13], temperament)
+  greenhouse.run(3 * minutes_per_day)
+  greenhouse.journal.coins_in_last_day()
+}
+
+test "a big garden does better on a steady rhythm than with a dial at either end" {
+  extreme = each(
+    Temperament { ..steady, caution: 0 },
+    Temperament { ..steady, caution: 40 },
+    Temperament { ..steady, preferred_charge: 50 },
+    Temperament { ..steady, preferred_charge: 100 },
+  )
+  expect third_days_coins(steady) > third_days_coins(extreme)
+}
+
+test "worn-out robots can still earn a new battery from lettuce by the wall" {
+  var greenhouse = planted(:lettuce, [1, 2], steady, battery.worn_out_capacity)
+  greenhouse.run(2 * minutes_per_day)
+  expect greenhouse.garden.coins >= 10_000 + battery_price
+}
+
+type Move =
+  | lay(Spot, Crop)
+  | dig_up(nth: u8)
+  | turn_dial(RobotId, Dial, i8)
+  | buy_battery(RobotId)
+  | wait(minutes: u8)
+
+fn Greenhouse.play(edit self, move: Move) {
+  match move {
+    :lay(spot, crop) => @lay(spot, crop)
+    :dig_up(nth) => if @garden.beds.keys().get(nth) is some(spot) { @dig_up(spot) }
+    :turn_dial(id, dial, steps) => @turn_dial(id, dial, steps)
+    :buy_battery(id) => @buy_battery(id)
+    :wait(minutes) => for _ in 0..minutes { @tick_and_check() }
+  }
+}
+
+fn Greenhouse.tick_and_check(edit self) {
+  @tick()
+  for id, robot in @crew.robots {
+    // Two friends may each set out to tow it and fail, before the gardener comes.
+    if robot.state is :stranded(minutes) { expect minutes < 6 * 60 }
+
+    job = robot.job() else continue
+    turn = @crew.schedule.turns[id] else panic("a busy robot has no turn")
+    expect @now + robot.trip(job).minutes <= turn.start
+
+    // Nobody else has the same job, and its bed or friend is still there.
+    expect @crew.robots.count(
+      other => other.job() is some(its) and its.work == job.work and its.spot == job.spot
+    ) == 1
+    match job.work {
+      :chore(_) => expect @garden.beds.has(job.spot)
+      :tow(friend) =>
+        expect @crew.robots[friend].state is :stranded(_) and @crew.robots[friend].spot == job.spot
+    }
+  }
+}
+
+test "however it's played, nobody is late for a turn, shares a job or stays stranded" (
+  capacity: Capacity,
+  moves: List<Move>,
+) {
+  var greenhouse = planted(:tomato, [8, 12], Temperament { ..steady, caution: 0 }, capacity)
+  for move in moves {
+    greenhouse.play(move) catch Refusal(_) {}  // A player can ask for what isn't allowed.
+  }
+
+  for _ in 0..240 { greenhouse.tick_and_check() }
+}
+
+test "a reckless crew keeps those rules for a week, as its batteries wear out" {
+  generosity = each(0, 50, 100)
+  var greenhouse =
+    planted(:tomato, [8, 9, 15, 23], Temperament { ..steady, caution: 0, generosity })
+  for _ in 0..7 * minutes_per_day { greenhouse.tick_and_check() }
+  expect greenhouse.crew.robots.all(robot => robot.battery.health() < 50)
 }

@@ -126,6 +126,9 @@ pub fn Robot.drop_job(edit self) {
 
 pub fn Robot.charge(edit self) { @battery = @battery.charged() }
 
+// A new battery comes with the charge that the old one had, so it's no way around the socket.
+pub fn Robot.renew_battery(edit self) { @battery = @battery.renewed() }
+
 // Moves a stranded robot, which is free again once it's at the socket.
 pub fn Robot.carry_to(edit self, spot: Spot) {
   @spot = spot
