@@ -47,6 +47,8 @@ pub fn Crew.plan(edit self, garden: Garden, now: Int, edit events: List<Event>) 
   claim every id in 0..robot_count { @robots[id].battery == (old @robots)[id].battery }
 
   for id in 0..robot_count {
+    invariant @has_covered_changes(old self, now)
+
     match @robots[id].state {
       :free => @plan_for(id, garden, now, edit events)
       :busy(_) => {}
@@ -56,6 +58,9 @@ pub fn Crew.plan(edit self, garden: Garden, now: Int, edit events: List<Event>) 
 }
 
 fn Crew.plan_for(edit self, id: RobotId, garden: Garden, now: Int, edit events: List<Event>) {
+  proved require @robots[id].state is :free
+  claim @has_covered_changes(old self, now)
+
   if @needs_new_turn(id, now) {
     @schedule.book(id, booking.next_turn(@schedule, id, @robots[id], now))
   }
@@ -66,7 +71,10 @@ fn Crew.plan_for(edit self, id: RobotId, garden: Garden, now: Int, edit events: 
   tows = rescue.tows_for(@robots, @robots[id])
   taken = @robots.filter_map(other => other.job())
   jobs = if tows.is_empty() { chores.ranked(garden, @robots[id].spot, taken) } else { tows }
+  spec before_offers = self
   for job in jobs {
+    invariant self == before_offers
+
     if @offer(id, job, now) { return }
   }
 
@@ -81,6 +89,8 @@ fn Crew.needs_new_turn(self, id: RobotId, now: Int) -> Bool {
 
 // Offers a job with the turn that the robot holds, and then with one that's timed for the job.
 fn Crew.offer(edit self, id: RobotId, job: Job, now: Int) -> Bool {
+  claim if result { @has_covered_changes(old self, now) } else { self == old self }
+
   if @schedule.turns[id] is some(held) and @robots[id].offer(job, held, now) { return true }
 
   moved = booking.turn_after(@schedule, id, @robots[id], job, now) else return false
@@ -91,6 +101,9 @@ fn Crew.offer(edit self, id: RobotId, job: Job, now: Int) -> Bool {
 
 // Moves the robot's turn up into free minutes, and then asks its friends for a sooner one still.
 fn Crew.hurry(edit self, id: RobotId, now: Int, edit events: List<Event>) {
+  proved require @robots[id].state is :free
+  claim @has_covered_changes(old self, now)
+
   if booking.sooner_turn(@schedule, id, @robots[id], now) is some(turn) { @schedule.book(id, turn) }
 
   for giver in 0..robot_count {
@@ -106,6 +119,11 @@ fn Crew.hurry(edit self, id: RobotId, now: Int, edit events: List<Event>) {
 pub fn Crew.act(edit self, edit garden: Garden, now: Int, is_cold: Bool, edit events: List<Event>) {
   claim every id in 0..robot_count {
     if @robots[id].battery.charge > (old @robots)[id].battery.charge { @schedule.holds(id, now) }
+  }
+
+  // Nobody picks up a job here, where no estimate is asked for.
+  claim every id in 0..robot_count {
+    if @robots[id].job() is some(job) { (old @robots)[id].job()?.work == job.work }
   }
 
   for id in 0..robot_count {
