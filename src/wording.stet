@@ -1,0 +1,61 @@
+// How the game's state is put into words.
+import ./bed { Bed, Crop }
+import ./floor { Spot }
+import ./garden { Garden }
+import ./journal { minutes_per_day }
+import ./refusal { Refusal }
+import ./schedule { RobotId }
+
+pub table name(id: RobotId) -> Str {
+  0 => "Acorn"
+  1 => "Basil"
+  2 => "Clover"
+}
+
+pub fn initial(id: RobotId) -> Str { name(id).first_bytes(1) }
+
+pub fn clock(minute: Int) -> Text {
+  of_day = minute.floor_mod(minutes_per_day)
+  "{(of_day / 60).zero_pad(2)}:{(of_day % 60).zero_pad(2)}"
+}
+
+pub fn excuse(reason: Refusal) -> Text {
+  match reason {
+    :blocks_socket => "The robots need this ramp to reach the socket."
+    :occupied => "There's a bed here already. Press x to dig it up."
+    :too_shady(crop) => "A {crop.name} needs more sun. Try farther from the wall."
+    :no_bed => "There's no bed here to dig up."
+    :costs(price) => "That costs {price} coins."
+    :battery_is_new => "That battery is as good as new."
+  }
+}
+
+pub fn tile(garden: Garden, spot: Spot) -> Text {
+  if spot == floor.socket { return "The ramp to the socket." }
+  if garden.beds.get(spot) is some(planted) { return bed_report(planted) }
+
+  choices = Crop.all
+    .filter(crop => crop.first_column <= spot.column)
+    .map(crop => "{crop.name} ({if crop.price == 0 { "free" } else { "{crop.price}" }})")
+  "{spot.distance(floor.socket)} min from the socket. Room for: {choices.join(", ")}"
+}
+
+fn bed_report(planted: Bed) -> Text {
+  stage = if planted.is_ripe() {
+    "ripe"
+  } else {
+    "{planted.growth * 100 / planted.crop.growing_minutes}% grown"
+  }
+
+  var report = "A {planted.crop.name} bed, worth {planted.crop.worth} a harvest: {stage}"
+  if planted.is_muddy() { report.add(", muddy") }
+  if planted.needs(:water) {
+    report.add(if planted.is_dry() { ", dried out" } else { ", thirsty" })
+  }
+
+  if planted.needs(:weed) {
+    report.add(if planted.is_choked() { ", choked by weeds" } else { ", weedy" })
+  }
+
+  report
+}
