@@ -3,6 +3,8 @@ import ./bed { Crop }
 import ./floor { Spot }
 import ./greenhouse { Greenhouse }
 import ./refusal { Refusal }
+import ./schedule { RobotId, robot_count }
+import ./temperament { Dial }
 
 pub table Speed | minutes_per_beat: Size {
   normal        | 1
@@ -13,6 +15,7 @@ pub table Speed | minutes_per_beat: Size {
 pub data App {
   greenhouse: Greenhouse,
   cursor: Spot = Spot { column: 8, row: 3 },
+  selected: RobotId = 0,
   speed: Speed = :normal,
   is_paused: Bool = false,
   // Why the player's last order wasn't carried out.
@@ -40,4 +43,15 @@ pub fn App.lay(edit self, crop: Crop) {
 pub fn App.dig_up(edit self) {
   @refusal = none
   @greenhouse.dig_up(@cursor) catch reason { @refusal = reason }
+}
+
+pub fn App.select_next_robot(edit self) { @selected = (@selected + 1) % robot_count }
+
+pub fn App.turn_dial(edit self, dial: Dial, steps: Int) {
+  @greenhouse.turn_dial(@selected, dial, steps)
+}
+
+pub fn App.buy_battery(edit self) {
+  @refusal = none
+  @greenhouse.buy_battery(@selected) catch reason { @refusal = reason }
 }

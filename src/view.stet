@@ -2,9 +2,12 @@
 import extra/term_ui as ui
 import extra/tui { Run }
 import ./app { App }
+import ./crew_view
 import ./floor_view
+import ./greenhouse { battery_price }
 import ./journal { minutes_per_day }
 import ./palette
+import ./temperament { Dial }
 import ./wording
 
 const beat = 200ms
@@ -23,6 +26,7 @@ pub fn show(edit app: App) {
   })
 
   garden_keys(edit app)
+  robot_keys(edit app)
   if ui.is_pressed(:char(' ')) { app.is_paused = not app.is_paused }
   if ui.is_pressed(:char('f')) { app.change_speed() }
   if ui.is_pressed(:char('q')) { ui.quit() }
@@ -40,7 +44,18 @@ fn game(app: App) {
     ui.label(wording.tile(app.greenhouse.garden, app.cursor))
   }
 
+  ui.canvas(
+    height: :fixed(crew_view.height),
+    (edit frame) => crew_view.draw(edit frame, app.greenhouse, app.selected),
+  )
   ui.spacer()
+  key_line([
+    ("tab", "robot"),
+    ("c/C", "caution"),
+    ("g/G", "generosity"),
+    ("p/P", "preferred charge"),
+    ("b", "battery ({battery_price})"),
+  ])
   key_line([
     ("arrows", "move"),
     ("1 2 3", "lay a bed"),
@@ -84,4 +99,20 @@ fn garden_keys(edit app: App) {
   if ui.is_pressed(:char('2')) { app.lay(:tomato) }
   if ui.is_pressed(:char('3')) { app.lay(:melon) }
   if ui.is_pressed(:char('x')) { app.dig_up() }
+}
+
+fn robot_keys(edit app: App) {
+  if ui.is_pressed(:tab) { app.select_next_robot() }
+  if ui.is_pressed(:char('b')) { app.buy_battery() }
+  for dial in Dial.all {
+    (down, up) = dial_keys(dial)
+    if ui.is_pressed(:char(down)) { app.turn_dial(dial, -1) }
+    if ui.is_pressed(:char(up)) { app.turn_dial(dial, 1) }
+  }
+}
+
+table dial_keys(dial: Dial) -> (Char, Char) {
+  :caution          => ('c', 'C')
+  :generosity       => ('g', 'G')
+  :preferred_charge => ('p', 'P')
 }

@@ -2,8 +2,10 @@
 import ./bed { Bed, Crop }
 import ./floor { Spot }
 import ./garden { Garden }
+import ./greenhouse { Greenhouse }
 import ./journal { minutes_per_day }
 import ./refusal { Refusal }
+import ./robot { Robot }
 import ./schedule { RobotId }
 
 pub table name(id: RobotId) -> Str {
@@ -58,4 +60,25 @@ fn bed_report(planted: Bed) -> Text {
   }
 
   report
+}
+
+pub fn doing(greenhouse: Greenhouse, id: RobotId) -> Text {
+  robots = greenhouse.crew.robots
+  match greenhouse.activity(id) {
+    :working => errand(robots[id])
+    :charging => "charging"
+    :queuing => "waiting for its turn"
+    :resting => "resting"
+    :stranded if robots.any(helper => helper.towed_friend() == id) => "being towed"
+    :stranded => "stranded!"
+  }
+}
+
+fn errand(robot: Robot) -> Text {
+  job = robot.job() else return "heading home"
+  has_arrived = job.spot == robot.spot
+  match job.work {
+    :chore(chore) => if has_arrived { "{chore.name}ing" } else { "off to {chore.name}" }
+    :tow(friend) => if has_arrived { "towing {name(friend)}" } else { "off to tow {name(friend)}" }
+  }
 }
