@@ -43,6 +43,11 @@ pub fn Journal.reading(self, id: RobotId, minutes_ago: Int) -> Reading? {
   (try @day.get(@day.size - minutes_ago)).readings[id]
 }
 
+pub fn Journal.charging_robot(self, minutes_ago: Int) -> RobotId? {
+  entry = try @day.get(@day.size - minutes_ago)
+  RobotId.of(try entry.readings.find_where(reading => reading.activity is :charging))
+}
+
 pub fn Journal.queuing_percent(self, id: RobotId) -> Int {
   @percent_of_day(entry => entry.readings[id].activity is :queuing)
 }

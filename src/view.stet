@@ -7,6 +7,7 @@ import ./floor_view
 import ./greenhouse { battery_price }
 import ./journal { minutes_per_day }
 import ./palette
+import ./strip_view
 import ./temperament { Dial }
 import ./wording
 
@@ -47,6 +48,10 @@ fn game(app: App) {
   ui.canvas(
     height: :fixed(crew_view.height),
     (edit frame) => crew_view.draw(edit frame, app.greenhouse, app.selected),
+  )
+  ui.canvas(
+    height: :fixed(strip_view.height),
+    (edit frame) => strip_view.draw(edit frame, app.greenhouse),
   )
   ui.spacer()
   key_line([

@@ -1,0 +1,102 @@
+// The booking strip. Left of now, each robot's lane plots its charge. Right of now, it shows the
+// turn that the robot holds. The socket's lane puts all of their turns together.
+import extra/tui { Frame, Run, Style }
+import ./greenhouse { Greenhouse }
+import ./journal { Reading }
+import ./palette
+import ./schedule { RobotId, robot_count }
+import ./wording
+import ./battery
+
+pub const height = robot_count + 2
+
+const minutes_per_cell = 5
+const past_cells = 30
+const future_cells = 30
+const label_width = 8
+const now_column = label_width + past_cells
+const bars = ["▁", "▂", "▃", "▄", "▅", "▆", "▇"]
+
+pub fn draw(edit frame: Frame, greenhouse: Greenhouse) {
+  draw_ruler(edit frame, greenhouse.now)
+  for id in 0..robot_count {
+    frame.put(1, id + 1, wording.name(id), Style { color: palette.robot_color(id) })
+    draw_lane(edit frame, id + 1, greenhouse.now, minute => robot_cell(greenhouse, id, minute))
+    append_share(edit frame, "waits", greenhouse.journal.queuing_percent(id))
+  }
+
+  frame.put(1, height - 1, "Socket", palette.gold)
+  draw_lane(edit frame, height - 1, greenhouse.now, minute => socket_cell(greenhouse, minute))
+  append_share(edit frame, "busy ", greenhouse.journal.socket_percent())
+}
+
+// Returns the minute that a cell shows. Cell 0 is the first that isn't in the past. They're on
+// round minutes, so that the strip slides along without flickering.
+fn minute_of(cell: Int, now: Int) -> Int {
+  now.round_up(minutes_per_cell) + cell * minutes_per_cell
+}
+
+fn column_of(cell: Int) -> Int {
+  now_column + cell + (if cell >= 0 { 1 } else { 0 })
+}
+
+fn draw_ruler(edit frame: Frame, now: Int) {
+  frame.put(0, 0, "─".repeat(frame.columns), palette.muted)
+  frame.put(0, 0, " Turns ", palette.strong)
+  for cell in -past_cells..future_cells {
+    minute = minute_of(cell, now)
+    is_clear_of_now = not (-8 < cell < 2)
+    if minute % 60 == 0 and is_clear_of_now {
+      frame.put(column_of(cell), 0, "┬{wording.clock(minute)}", palette.muted)
+    }
+  }
+
+  frame.put(now_column - 1, 0, "now", palette.strong)
+}
+
+fn draw_lane(edit frame: Frame, row: Int, now: Int, cell_at: fn(Int) -> Run) {
+  frame.put(now_column, row, "┃", palette.strong)
+  for cell in -past_cells..future_cells {
+    run = cell_at(minute_of(cell, now))
+    frame.put(column_of(cell), row, run.text, run.style)
+  }
+}
+
+fn append_share(edit frame: Frame, label: Str, percent: Int) {
+  frame.append(" {label}", palette.muted)
+  frame.append("{percent}%".pad_start(5), palette.plain)
+}
+
+fn robot_cell(greenhouse: Greenhouse, id: RobotId, minute: Int) -> Run {
+  if minute >= greenhouse.now {
+    is_booked = greenhouse.crew.schedule.holder(minute) == id
+    return Run {
+      text: if is_booked { "▒" } else { " " },
+      style: Style { color: palette.robot_color(id) },
+    }
+  }
+
+  reading = greenhouse.journal.reading(id, greenhouse.now - minute) else return Run { text: " " }
+  charge_cell(id, reading)
+}
+
+fn charge_cell(id: RobotId, reading: Reading) -> Run {
+  bar = bars[reading.percent * bars.size / 101]
+  match reading.activity {
+    :stranded => Run { text: "×", style: palette.alarm }
+    _ if reading.percent < battery.deep_percent => Run { text: bar, style: palette.alarm }
+    :queuing | :resting => Run { text: bar, style: palette.muted }
+    :working | :charging => Run { text: bar, style: Style { color: palette.robot_color(id) } }
+  }
+}
+
+fn socket_cell(greenhouse: Greenhouse, minute: Int) -> Run {
+  user = if minute >= greenhouse.now {
+    greenhouse.crew.schedule.holder(minute)
+  } else {
+    greenhouse.journal.charging_robot(greenhouse.now - minute)
+  }
+
+  id = user else return Run { text: "·", style: palette.muted }
+  Run { text: wording.initial(id), style: palette.robot_badge(id) }
+}
