@@ -12,17 +12,22 @@ pub table Speed | minutes_per_beat: Size {
   fastest       | 16
 }
 
+pub type Dialog = help | quit
+
 pub data App {
   greenhouse: Greenhouse,
   cursor: Spot = Spot { column: 8, row: 3 },
   selected: RobotId = 0,
   speed: Speed = :normal,
   is_paused: Bool = false,
+  dialog: Dialog? = none,
   // Why the player's last order wasn't carried out.
   refusal: Refusal? = none,
 }
 
 pub fn App.new() -> App { App { greenhouse: Greenhouse.new() } }
+
+pub fn App.is_running(self) -> Bool { not @is_paused and @dialog is none }
 
 pub fn App.beat(edit self) {
   for _ in 0..@speed.minutes_per_beat { @greenhouse.tick() }

@@ -38,6 +38,7 @@ table chore_glyph(chore: Chore) -> Str {
 
 pub fn draw(edit frame: Frame, greenhouse: Greenhouse, cursor: Spot) {
   draw_glass(edit frame)
+  frame.put(floor_left, 0, " {wording.scoreboard(greenhouse.journal)} ", palette.plain)
   for row in 0..floor.rows {
     for column in 0..floor.columns {
       ground = Style { color: :numbered(242), background: light(column, greenhouse.is_night()) }

@@ -5,8 +5,10 @@ import ./app { App }
 import ./crew_view
 import ./floor_view
 import ./greenhouse { battery_price }
-import ./journal { minutes_per_day }
+import ./help
+import ./journal { News, minutes_per_day }
 import ./palette
+import ./rank
 import ./strip_view
 import ./temperament { Dial }
 import ./wording
@@ -21,7 +23,7 @@ pub fn show(edit app: App) {
         "The greenhouse needs {floor_view.width} columns and {min_rows} rows. It's paused until it has them."
       )
     } else {
-      if not app.is_paused and ui.every("beat", beat) { app.beat() }
+      if app.is_running() and ui.every("beat", beat) { app.beat() }
       ui.column(width: :fixed(floor_view.width), height: :fill, () => game(app))
     }
   })
@@ -30,7 +32,14 @@ pub fn show(edit app: App) {
   robot_keys(edit app)
   if ui.is_pressed(:char(' ')) { app.is_paused = not app.is_paused }
   if ui.is_pressed(:char('f')) { app.change_speed() }
-  if ui.is_pressed(:char('q')) { ui.quit() }
+  if ui.is_pressed(:char('?')) { app.dialog = :help }
+  if ui.is_pressed(:char('q')) { app.dialog = :quit }
+
+  match app.dialog {
+    some(:help) => help_dialog(edit app)
+    some(:quit) => quit_dialog(edit app)
+    none => {}
+  }
 }
 
 fn game(app: App) {
@@ -53,7 +62,7 @@ fn game(app: App) {
     height: :fixed(strip_view.height),
     (edit frame) => strip_view.draw(edit frame, app.greenhouse),
   )
-  ui.spacer()
+  news(app.greenhouse.journal.news)
   key_line([
     ("tab", "robot"),
     ("c/C", "caution"),
@@ -67,6 +76,7 @@ fn game(app: App) {
     ("x", "dig"),
     ("space", "pause"),
     ("f", "speed"),
+    ("?", "help"),
     ("q", "quit"),
   ])
 }
@@ -80,7 +90,18 @@ fn header(app: App) {
     ui.label(weather, style: palette.muted)
     ui.label(pace, style: if app.is_paused { palette.alarm } else { palette.muted })
     ui.spacer()
+    ui.label(rank.earned(app.greenhouse.journal.best_day).title, style: palette.strong)
     ui.label(app.greenhouse.garden.coins.with_noun("coin", "coins"), style: palette.gold)
+  })
+}
+
+// Fills the rows that are left with the latest news.
+fn news(items: [News]) {
+  ui.with_size((_, rows) => {
+    for item in items.last_items(rows) {
+      style = if item.event is :stranded(_) | :lost(_, _) { palette.alarm } else { palette.plain }
+      ui.label(" {wording.clock(item.minute)}  {wording.headline(item.event)}", style: style)
+    }
   })
 }
 
@@ -120,4 +141,23 @@ table dial_keys(dial: Dial) -> (Char, Char) {
   :caution          => ('c', 'C')
   :generosity       => ('g', 'G')
   :preferred_charge => ('p', 'P')
+}
+
+fn help_dialog(edit app: App) {
+  ui.dialog("help", "Three Robots and One Socket", width: :fixed(78), gap: 1, () => {
+    ui.text(help.text)
+    key_line([("esc", "back to the greenhouse")])
+    if ui.is_pressed(:escape) or ui.is_pressed(:char('?')) or ui.is_pressed(:char('q')) {
+      app.dialog = none
+    }
+  })
+}
+
+fn quit_dialog(edit app: App) {
+  ui.dialog("quit", "Leave the greenhouse?", gap: 1, () => {
+    ui.text("This garden won't be saved.")
+    key_line([("y", "leave"), ("n", "stay")])
+    if ui.is_pressed(:char('y')) { ui.quit() }
+    if ui.is_pressed(:char('n')) or ui.is_pressed(:escape) { app.dialog = none }
+  })
 }

@@ -95,3 +95,30 @@ test "the table follows a robot through its chore" {
   var player = Player.new()
   expect player.watch(1).contains("off to water") and player.watch(5).contains("watering")
 }
+
+test "the news and the score follow the game" {
+  var player = Player.new()
+  expect player.screen().contains("best 0 · next rank at 125")
+  _ = player.press("ff")
+  screen = player.watch(90)
+  expect screen.contains("traded turns") and screen.contains("Window box")
+  expect screen.contains("Last 24 h: {player.app.greenhouse.garden.coins - 30} coins, 0 crops lost")
+}
+
+test "the help fits on the screen, and holds the clock and the keys" {
+  var player = Player.new()
+  screen = player.press("?2")
+  expect help.text.lines().all(line => screen.contains(line))
+  _ = player.watch(5)
+  after = player.press("\x1b")
+  expect after.contains("Day 1 06:00") and after.contains("30 coins") and player.app.dialog is none
+}
+
+test "quitting has to be confirmed" {
+  var player = Player.new()
+  expect player.press("q").contains("won't be saved")
+  _ = player.press("ny")
+  expect not player.session.has_quit()
+  _ = player.press("qy")
+  expect player.session.has_quit()
+}

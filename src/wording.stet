@@ -1,9 +1,11 @@
 // How the game's state is put into words.
 import ./bed { Bed, Crop }
+import ./event { Event }
 import ./floor { Spot }
 import ./garden { Garden }
 import ./greenhouse { Greenhouse }
-import ./journal { minutes_per_day }
+import ./journal { Journal, minutes_per_day }
+import ./rank
 import ./refusal { Refusal }
 import ./robot { Robot }
 import ./schedule { RobotId }
@@ -81,4 +83,27 @@ fn errand(robot: Robot) -> Text {
     :chore(chore) => if has_arrived { "{chore.name}ing" } else { "off to {chore.name}" }
     :tow(friend) => if has_arrived { "towing {name(friend)}" } else { "off to tow {name(friend)}" }
   }
+}
+
+pub fn headline(happened: Event) -> Text {
+  match happened {
+    :earned(coins) => "A harvest earned {coins} coins."
+    :lost(crop, :withered) => "A {crop.name} withered for lack of water."
+    :lost(crop, :rotted) => "A {crop.name} rotted before anyone picked it."
+    :traded(asker, giver) => "{name(giver)} traded turns to let {name(asker)} charge first."
+    :stranded(id) => "{name(id)} ran flat and is stranded. More caution would help."
+    :towed_home(helper, friend) => "{name(helper)} towed {name(friend)} home."
+    :wheeled_home(id) => "No friend could fetch {name(id)}, so you wheeled it home."
+  }
+}
+
+pub fn scoreboard(record: Journal) -> Text {
+  lost = record.losses_in_last_day().with_noun("crop", "crops")
+  goal = if rank.next(record.best_day) is some(next) {
+    "next rank at {next.coins}"
+  } else {
+    "top rank!"
+  }
+
+  "Last 24 h: {record.coins_in_last_day()} coins, {lost} lost · best {record.best_day} · {goal}"
 }
