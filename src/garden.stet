@@ -77,8 +77,7 @@ pub fn Garden.grow(edit self) -> List<(Crop, Loss)> {
 
 // Returns the coins that the chore earned.
 pub fn Garden.tend(edit self, spot: Spot, chore: Chore) -> Size {
-  // The player may have dug the bed up since the robot set out.
-  edit tended = @beds.get(spot) else return 0
+  edit tended = @beds.get(spot) else panic("a bed's chores are dropped when it's dug up")
   earned = tended.tend(chore)
   @coins += earned
   earned
