@@ -1,6 +1,6 @@
 // Types into the built program, PROGRAM, on a terminal of its own, and checks what it draws.
 //
-// Keep this to starting, a key or two and quitting. Test whole screens with a ui.Session.
+// It lays a bed on every tile, which is the largest garden there can be, and runs it at top speed.
 import exec
 import net
 import settings
@@ -9,7 +9,13 @@ import extra/tui
 
 // Plays the program's output on `screen`, which is a terminal emulator, until that shows `text`.
 fn wait_for(terminal: net.Conn, edit screen: tui.Pane, text: Str) {
+  // The game never stops drawing, so a limit on each read isn't enough.
+  deadline = Clock.monotonic() + 60s
   while not screen.frame(0).text().contains(text) {
+    if Clock.monotonic() > deadline {
+      panic("it didn't show {text} in time: {screen.frame(0).text()}")
+    }
+
     output = tasks.limit_waits(10s, () => terminal.next()) catch _ { none }
     _ = screen.push(output else panic("it didn't show {text}, but {screen.frame(0).text()}"))
   }
@@ -32,6 +38,14 @@ fn main() {
   wait_for(terminal, edit screen, "30 coins")
   terminal.add("2".bytes)
   wait_for(terminal, edit screen, "A tomato bed")
+
+  to_corner = "hk".repeat(8)
+  fill_row = "1l".repeat(24) + "h".repeat(23) + "j"
+  terminal.add("{to_corner}{fill_row.repeat(7)}ff".bytes)
+  wait_for(terminal, edit screen, "withered")
+  wait_for(terminal, edit screen, "Day 1 18:")
+  if screen.frame(0).text().contains(" ·  · ") { panic("the garden isn't full") }
+
   terminal.add("qy".bytes)
 
   // Read to the end, since it can't end while the terminal's buffer is full.
