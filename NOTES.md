@@ -15,3 +15,28 @@
 5. Charging slows as a battery fills, and a deep drain shortens its life more than a shallow one.
 6. The game never gets stuck: a stranded robot always gets home, and there's always a bed that you
    can afford.
+
+## Other rules that a player would notice
+- Caution is a reserve of 0 to 40% of the battery. Preferred charge, from 50 to 100%, is where a
+  robot unplugs and gives up the rest of its turn.
+- Generosity, from 0 to 100, is both the minutes that a robot will put its turn off in one trade and
+  the percentage of its battery that it will spend on a tow.
+- A robot holds one turn at a time, booked for when it expects to run low. It moves the turn into
+  free minutes as its plans change, and will settle for half the length that it wants.
+- A robot only gives its turn to a friend that's at least 5 points emptier, and never once it has
+  begun to charge.
+- A tow comes before any chore, and a robot will charge first to afford one. A stranded robot loses
+  its turn.
+- Driving off a bed that was watered in the last two hours costs 2.5 times as much. From 21:00 to
+  06:00 everything costs 25% more, and a battery wastes 1% for each 2% of health that it has lost.
+- Waiting at the wall uses charge too. A robot that goes flat there isn't stranded.
+- A battery's health stops falling at 30%. A new one is fitted wherever the robot is, and keeps the
+  old one's charge.
+- Lettuce is free and grows anywhere but on the ramp. Tomatoes need to be 8 tiles from the wall, and
+  melons 16.
+- A bed stops growing while it's dry or choked by weeds. Its crop is lost after four hours dry, or
+  four hours ripe, and it starts again from seed, as it does after a harvest.
+- Robots drive over beds and past each other, a tile a minute.
+- A rank is earned by the best 24 hours so far, and is never lost. The game has no end, and nothing
+  in it is random.
+- The clock stops while a dialog is open or the terminal is too small.
