@@ -47,8 +47,6 @@ pub fn Crew.plan(edit self, garden: Garden, now: Int, edit events: List<Event>) 
   claim every id in 0..robot_count { @robots[id].battery == (old @robots)[id].battery }
 
   for id in 0..robot_count {
-    invariant @has_covered_changes(old self, now)
-
     match @robots[id].state {
       :free => @plan_for(id, garden, now, edit events)
       :busy(_) => {}
@@ -71,10 +69,7 @@ fn Crew.plan_for(edit self, id: RobotId, garden: Garden, now: Int, edit events: 
   tows = rescue.tows_for(@robots, @robots[id])
   taken = @robots.filter_map(other => other.job())
   jobs = if tows.is_empty() { chores.ranked(garden, @robots[id].spot, taken) } else { tows }
-  spec before_offers = self
   for job in jobs {
-    invariant self == before_offers
-
     if @offer(id, job, now) { return }
   }
 
