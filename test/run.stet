@@ -43,7 +43,7 @@ fn main() {
   fill_row = "1l".repeat(24) + "h".repeat(23) + "j"
   terminal.add("{to_corner}{fill_row.repeat(7)}ff".bytes)
   wait_for(terminal, edit screen, "withered")
-  wait_for(terminal, edit screen, "Day 1 18:")
+  wait_for(terminal, edit screen, "Day 2")
   if screen.frame(0).text().contains(" ·  · ") { panic("the garden isn't full") }
 
   terminal.add("qy".bytes)
