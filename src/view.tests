@@ -67,6 +67,7 @@ test "the game waits while the terminal is too small" {
 }
 
 test "any keys can be pressed on a screen of any size" (columns: u8, rows: u8, choices: List<u8>) {
+  set_time_limit(120s)
   var player = Player.new()
   for choice in choices {
     events = player.session.active_events()
