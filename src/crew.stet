@@ -11,8 +11,13 @@ import ./temperament { Dial }
 import ./trade
 
 pub type Crew { pub readonly robots: [Robot; robot_count], pub readonly schedule: Schedule }
+  claim rescue.are_tows_valid(@robots)
 
-pub fn Crew.new(robots: [Robot; robot_count]) -> Crew { Crew { robots, schedule: Schedule.new() } }
+pub fn Crew.new(robots: [Robot; robot_count]) -> Crew {
+  require robots.all(robot => robot.state is :free)
+
+  Crew { robots, schedule: Schedule.new() }
+}
 
 pub fn Crew.is_charging(self, id: RobotId, now: Int) -> Bool {
   @robots[id].is_docked() and @schedule.holder(now) == id
@@ -84,6 +89,7 @@ fn Crew.needs_new_turn(self, id: RobotId, now: Int) -> Bool {
 
 // Offers a job with the turn that the robot holds, and then with one that's timed for the job.
 fn Crew.offer(edit self, id: RobotId, job: Job, now: Int) -> Bool {
+  proved require rescue.is_open(@robots, job)
   claim if result { @has_covered_changes(old self, now) } else { self == old self }
 
   if @schedule.turns[id] is some(held) and @robots[id].offer(job, held, now) { return true }
@@ -143,6 +149,10 @@ fn Crew.work(edit self, id: RobotId, edit garden: Garden, is_cold: Bool, edit ev
 }
 
 fn Crew.finish(edit self, id: RobotId, job: Job, edit garden: Garden, edit events: List<Event>) {
+  proved require if job.work is :tow(friend) {
+    not rescue.has_helper(@robots, friend) and @robots[friend].state is :stranded(_)
+  }
+
   match job.work {
     :chore(chore) => {
       coins = garden.tend(job.spot, chore)
