@@ -5,7 +5,7 @@ import ./event { Event }
 import ./floor { Spot }
 import ./garden { Garden }
 import ./rescue
-import ./robot { Conditions, Job, Robot, is_covered }
+import ./robot { Conditions, Job, Robot, is_at_socket, is_covered }
 import ./schedule { RobotId, Schedule, robot_count }
 import ./temperament { Dial }
 import ./trade
@@ -46,10 +46,30 @@ pub spec fn Crew.has_covered_changes(self, before: Crew, now: Int) -> Bool {
   }
 }
 
+// Whether the robots are as they were, except that those who were free may have taken jobs.
+pub spec fn Crew.has_only_taken_jobs(self, before: Crew) -> Bool {
+  every id in 0..robot_count {
+    (robot, was) = (@robots[id], before.robots[id])
+    robot.battery == was.battery
+      and robot.spot == was.spot
+      and robot.temperament == was.temperament
+      and (robot.state == was.state or (was.state is :free and robot.state is :busy(_)))
+  }
+}
+
 // Lets each robot that's free book a turn and choose a job.
 pub fn Crew.plan(edit self, garden: Garden, now: Int, edit events: List<Event>) {
   claim @has_covered_changes(old self, now)
-  claim every id in 0..robot_count { @robots[id].battery == (old @robots)[id].battery }
+  claim @has_only_taken_jobs(old self)
+
+  // A stranded robot loses its turn. Nobody else does, however they book and trade.
+  claim every id in 0..robot_count {
+    match (old @robots)[id].state {
+      :free => @schedule.turns[id] is not none
+      :busy(_) => (@schedule.turns[id] is none) == ((old @schedule).turns[id] is none)
+      :stranded(_) => @schedule.turns[id] is none
+    }
+  }
 
   for id in 0..robot_count {
     match @robots[id].state {
@@ -63,6 +83,13 @@ pub fn Crew.plan(edit self, garden: Garden, now: Int, edit events: List<Event>) 
 fn Crew.plan_for(edit self, id: RobotId, garden: Garden, now: Int, edit events: List<Event>) {
   proved require @robots[id].state is :free
   claim @has_covered_changes(old self, now)
+  claim @has_only_taken_jobs(old self)
+  claim @schedule.turns[id] is not none
+  claim every other in 0..robot_count {
+    other == id
+      or (@robots[other] == (old @robots)[other]
+        and (@schedule.turns[other] is none) == ((old @schedule).turns[other] is none))
+  }
 
   if @needs_new_turn(id, now) {
     @schedule.book(id, booking.next_turn(@schedule, id, @robots[id], now))
@@ -118,8 +145,15 @@ fn Crew.hurry(edit self, id: RobotId, now: Int, edit events: List<Event>) {
 
 // Spends the minute `now` as planned.
 pub fn Crew.act(edit self, edit garden: Garden, now: Int, is_cold: Bool, edit events: List<Event>) {
+  // Otherwise a robot could be towed in and charged in the same minute.
+  proved require every id in 0..robot_count {
+    if @robots[id].state is :stranded(_) { @schedule.turns[id] is none }
+  }
+
   claim every id in 0..robot_count {
-    if @robots[id].battery.charge > (old @robots)[id].battery.charge { @schedule.holds(id, now) }
+    if @robots[id].battery.charge > (old @robots)[id].battery.charge {
+      @schedule.holds(id, now) and is_at_socket((old @robots)[id]) and is_at_socket(@robots[id])
+    }
   }
 
   // Nobody picks up a job here, where no estimate is asked for.
@@ -137,6 +171,19 @@ pub fn Crew.act(edit self, edit garden: Garden, now: Int, is_cold: Bool, edit ev
 }
 
 fn Crew.work(edit self, id: RobotId, edit garden: Garden, is_cold: Bool, edit events: List<Event>) {
+  claim @robots[id].battery.charge <= (old @robots)[id].battery.charge
+  claim if @robots[id].job() is some(job) { (old @robots)[id].job()?.work == job.work }
+
+  // All that it does to the others is to move one that's stranded.
+  claim every other in 0..robot_count {
+    (robot, was) = (@robots[other], (old @robots)[other])
+    other == id
+      or robot == was
+      or (was.state is :stranded(_)
+        and robot.battery == was.battery
+        and (robot.state == was.state or is_at_socket(robot)))
+  }
+
   finished = @robots[id].act(Conditions { is_muddy: garden.is_muddy(@robots[id].spot), is_cold })
   if finished is some(job) { @finish(id, job, edit garden, edit events) }
   if @robots[id].towed_friend() is some(friend) { @robots[friend].carry_to(@robots[id].spot) }

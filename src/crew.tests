@@ -10,6 +10,18 @@ fn Scene.run(edit self, minutes: Size) {
   }
 }
 
+// Runs the scene, and returns the minutes in which the robot gained charge.
+fn Scene.charging_minutes(edit self, id: RobotId, minutes: Size) -> List<Int> {
+  var gained = List<Int>()
+  for _ in 0..minutes {
+    before = @crew.robots[id].battery.charge
+    @run(1)
+    if @crew.robots[id].battery.charge > before { gained.push(@now - 1) }
+  }
+
+  gained
+}
+
 test "robots share out the chores, do them and come home" {
   var scene = Scene { crew: Crew.new([robot_with(80); 3]), garden: garden_with([4, 6]) }
   scene.run(1)
@@ -34,6 +46,12 @@ test "three empty robots at the socket charge one after another, each to its pre
   order.dedup()
   expect order == [0, 1, 2]
   expect peaks.all(peak => peak is 80..=81)
+}
+
+test "a robot whose turn has begun gains nothing until it gets to the socket" {
+  robots = [robot_with(20, column: 3), robot_with(80), robot_with(80)]
+  var scene = Scene { crew: Crew { robots, schedule: schedule_of([(0, 30)]) } }
+  expect scene.charging_minutes(0, 6) == [3, 4, 5]
 }
 
 test "a robot charges first for a chore that it can't afford yet" {

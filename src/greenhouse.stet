@@ -8,7 +8,7 @@ import ./floor { Spot }
 import ./garden { Garden }
 import ./journal { Activity, Journal, Reading, minutes_per_day }
 import ./refusal { Refusal }
-import ./robot { Robot }
+import ./robot { Robot, is_at_socket }
 import ./schedule { RobotId, robot_count }
 import ./temperament { Dial, Temperament }
 
@@ -41,6 +41,13 @@ pub spec fn Greenhouse.has_charged(self, id: RobotId, before: Greenhouse) -> Boo
 }
 
 pub fn Greenhouse.tick(edit self) {
+  // A robot only gains charge if it spends the whole minute at the socket, with no job.
+  claim every id in 0..robot_count {
+    if @has_charged(id, old self) {
+      is_at_socket((old @crew).robots[id]) and is_at_socket(@crew.robots[id])
+    }
+  }
+
   // A robot only gains charge in a minute that it holds, and no two gain it in the same minute.
   claim every id in 0..robot_count {
     if @has_charged(id, old self) { @crew.schedule.holds(id, old @now) }

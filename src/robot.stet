@@ -46,6 +46,9 @@ pub fn Robot.job(self) -> Job? {
 
 pub fn Robot.is_docked(self) -> Bool { @state is :free and @spot == socket }
 
+// Claims use this and not `is_docked`, so that a slip in that can't change what they say.
+pub spec fn is_at_socket(robot: Robot) -> Bool { robot.spot == socket and robot.state is :free }
+
 pub fn Robot.reserve(self) -> Size { @battery.share(@temperament.caution) }
 
 pub fn Robot.is_charged(self) -> Bool {
