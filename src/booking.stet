@@ -1,5 +1,5 @@
 // When a robot wants its turn at the socket, and for how long.
-import ./robot { Job, Robot }
+import ./robot { Job, Robot, has_preferred_charge }
 import ./schedule { Length, RobotId, Schedule, Turn }
 
 // About what a robot uses in a minute of driving and chores, in joules.
@@ -22,6 +22,7 @@ fn soonest_turn(schedule: Schedule, id: RobotId, earliest: Int, wanted: Length) 
 // Returns a turn for when the robot expects to have worked its way down to its reserve.
 pub fn next_turn(schedule: Schedule, id: RobotId, robot: Robot, now: Int) -> Turn {
   claim schedule.is_free_for(id, result)
+  claim if has_preferred_charge(robot) { result.start > now }
 
   shift = (robot.battery.charge - robot.reserve()) / typical_effort
   earliest = now + max(shift, robot.trip(none).minutes)
@@ -30,6 +31,8 @@ pub fn next_turn(schedule: Schedule, id: RobotId, robot: Robot, now: Int) -> Tur
 
 // Whether a robot that has found no job it can afford should charge as soon as it can.
 pub fn wants_charge(robot: Robot, is_work_waiting: Bool) -> Bool {
+  claim if has_preferred_charge(robot) { not result }
+
   margin = if is_work_waiting { 1 } else { top_up_margin }
   robot.battery.percent() < robot.temperament.preferred_charge - margin
 }

@@ -5,7 +5,7 @@ import ./event { Event }
 import ./floor { Spot }
 import ./garden { Garden }
 import ./rescue
-import ./robot { Conditions, Job, Robot, is_at_socket, is_covered }
+import ./robot { Conditions, Job, Robot, has_preferred_charge, is_at_socket, is_covered }
 import ./schedule { RobotId, Schedule, robot_count }
 import ./temperament { Dial }
 import ./trade
@@ -53,7 +53,20 @@ pub spec fn Crew.has_only_taken_jobs(self, before: Crew) -> Bool {
     robot.battery == was.battery
       and robot.spot == was.spot
       and robot.temperament == was.temperament
-      and (robot.state == was.state or (was.state is :free and robot.state is :busy(_)))
+      and (robot.state == was.state
+        or (was.state is :free and robot.state is :busy(job) and job.is_new()))
+  }
+}
+
+// Whether any robot that was partway through charging still has its turn, and has taken no job.
+pub spec fn Crew.has_unplugged_nobody(self, before: Crew, now: Int) -> Bool {
+  every id in 0..robot_count {
+    was = before.robots[id]
+    if is_at_socket(was)
+        and before.schedule.is_under_way(id, now)
+        and not has_preferred_charge(was) {
+      @robots[id] == was and @schedule.turns[id] == before.schedule.turns[id]
+    }
   }
 }
 
@@ -70,6 +83,15 @@ pub fn Crew.plan(edit self, garden: Garden, now: Int, edit events: List<Event>) 
       :stranded(_) => @schedule.turns[id] is none
     }
   }
+
+  // A robot gives up its turn once it has its preferred charge, and until then nobody can take it.
+  claim every id in 0..robot_count {
+    if @robots[id].state is :free and has_preferred_charge(@robots[id]) {
+      @schedule.starts_after(id, now)
+    }
+  }
+
+  claim @has_unplugged_nobody(old self, now)
 
   for id in 0..robot_count {
     match @robots[id].state {
@@ -89,6 +111,17 @@ fn Crew.plan_for(edit self, id: RobotId, garden: Garden, now: Int, edit events: 
     other == id
       or (@robots[other] == (old @robots)[other]
         and (@schedule.turns[other] is none) == ((old @schedule).turns[other] is none))
+  }
+
+  claim @has_unplugged_nobody(old self, now)
+  claim if @robots[id].state is :free and has_preferred_charge(@robots[id]) {
+    @schedule.starts_after(id, now)
+  }
+
+  claim every other in 0..robot_count {
+    if other != id and (old @schedule).starts_after(other, now) {
+      @schedule.starts_after(other, now)
+    }
   }
 
   if @needs_new_turn(id, now) {
@@ -153,6 +186,12 @@ pub fn Crew.act(edit self, edit garden: Garden, now: Int, is_cold: Bool, edit ev
   claim every id in 0..robot_count {
     if @robots[id].battery.charge > (old @robots)[id].battery.charge {
       @schedule.holds(id, now) and is_at_socket((old @robots)[id]) and is_at_socket(@robots[id])
+    }
+  }
+
+  claim every id in 0..robot_count {
+    if is_at_socket((old @robots)[id]) and @schedule.holds(id, now) {
+      @robots[id].battery == (old @robots)[id].battery.charged()
     }
   }
 

@@ -54,6 +54,14 @@ test "a robot whose turn has begun gains nothing until it gets to the socket" {
   expect scene.charging_minutes(0, 6) == [3, 4, 5]
 }
 
+test "a robot unplugs as soon as it has its preferred charge, and frees the rest of its turn" {
+  robots = [robot_with(each(70, 76, 79, 80)), robot_with(80), robot_with(80)]
+  minutes = robots[0].battery.minutes_to(80)
+  var scene = Scene { crew: Crew { robots, schedule: schedule_of([(0, 30)]) } }
+  expect scene.charging_minutes(0, minutes + 1) == List.filled_by(minutes, minute => minute)
+  expect scene.crew.schedule.turns[0] is some(next) and next.start >= 30
+}
+
 test "a robot charges first for a chore that it can't afford yet" {
   var scene = Scene { crew: Crew.new([robot_with(20); 3]), garden: garden_with([20]) }
   scene.run(20)

@@ -4,7 +4,7 @@ import ./floor { Column, Spot }
 import ./garden { Garden }
 import ./robot { Robot }
 import ./schedule { Length, Schedule }
-import ./temperament { Temperament }
+import ./temperament { Caution, Temperament }
 
 // Returns the tile that's this many straight out from the socket.
 pub fn tiles_out(column: Column) -> Spot { Spot { column, row: floor.socket.row } }
@@ -13,7 +13,7 @@ pub fn tiles_out(column: Column) -> Spot { Spot { column, row: floor.socket.row 
 pub fn robot_with(
   percent: Percent,
   column: Column = 0,
-  caution: Percent = 0,
+  caution: Caution = 0,
   generosity: Percent = 0,
 ) -> Robot {
   temperament = Temperament { caution, generosity, preferred_charge: 80 }

@@ -8,7 +8,7 @@ import ./floor { Spot }
 import ./garden { Garden }
 import ./journal { Activity, Journal, Reading, minutes_per_day }
 import ./refusal { Refusal }
-import ./robot { Robot, is_at_socket }
+import ./robot { Robot, has_preferred_charge, is_at_socket }
 import ./schedule { RobotId, robot_count }
 import ./temperament { Dial, Temperament }
 
@@ -56,6 +56,23 @@ pub fn Greenhouse.tick(edit self) {
   claim every a in 0..robot_count {
     every b in 0..a {
       not (@has_charged(a, old self) and @has_charged(b, old self))
+    }
+  }
+
+  // Once its turn has begun, it charges up to its preferred level, and then it unplugs.
+  claim every id in 0..robot_count {
+    was = (old @crew).robots[id]
+    if has_preferred_charge(was) {
+      not @has_charged(id, old self)
+    } else if is_at_socket(was) and (old @crew).schedule.is_under_way(id, old @now) {
+      @has_charged(id, old self)
+    }
+  }
+
+  // It doesn't sit on the rest of that turn.
+  claim every id in 0..robot_count {
+    if is_at_socket((old @crew).robots[id]) and @crew.schedule.holds(id, old @now) {
+      @has_charged(id, old self)
     }
   }
 

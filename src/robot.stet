@@ -26,6 +26,11 @@ pub fn Job.tow(friend: RobotId, spot: Spot) -> Job {
   Job { work: :tow(friend), spot, minutes_left: hitching_minutes }
 }
 
+// Whether none of the work has been done yet.
+pub spec fn Job.is_new(self) -> Bool {
+  @minutes_left == if @work is :chore(chore) { chore.minutes } else { hitching_minutes }
+}
+
 // A robot that's free heads for the socket, and waits there.
 pub type State = free | busy(Job) | stranded(minutes: Size)
 
@@ -51,7 +56,13 @@ pub spec fn is_at_socket(robot: Robot) -> Bool { robot.spot == socket and robot.
 
 pub fn Robot.reserve(self) -> Size { @battery.share(@temperament.caution) }
 
+pub spec fn has_preferred_charge(robot: Robot) -> Bool {
+  robot.battery.charge >= robot.battery.capacity * robot.temperament.preferred_charge / 100
+}
+
 pub fn Robot.is_charged(self) -> Bool {
+  claim result == has_preferred_charge(self)
+
   @battery.charge >= @battery.share(@temperament.preferred_charge)
 }
 

@@ -26,6 +26,15 @@ pub spec fn Schedule.holds(self, id: RobotId, minute: Int) -> Bool {
   @turns[id] is some(turn) and turn.start <= minute < turn.start + turn.length
 }
 
+// Whether the robot's turn began before `now`, and isn't over.
+pub spec fn Schedule.is_under_way(self, id: RobotId, now: Int) -> Bool {
+  @holds(id, now - 1) and @holds(id, now)
+}
+
+pub spec fn Schedule.starts_after(self, id: RobotId, minute: Int) -> Bool {
+  @turns[id] is some(turn) and turn.start > minute
+}
+
 // Whether `turn` keeps clear of the other robots' turns.
 pub spec fn Schedule.is_free_for(self, id: RobotId, turn: Turn) -> Bool {
   every other in 0..robot_count { other == id or are_apart(@turns[other], turn) }

@@ -1,6 +1,10 @@
 // The three dials that the player can turn on each robot.
 import ./battery { Percent }
 
+// A reserve is always below the preferred charge, or a robot would have no reason to unplug.
+pub type Caution = Int where 0 <= it <= 40
+pub type PreferredCharge = Int where 50 <= it <= 100
+
 pub table Dial     | lowest: Percent | highest: Percent | step: Int {
   caution          | 0               | 40               | 5
   generosity       | 0               | 100              | 10
@@ -9,12 +13,12 @@ pub table Dial     | lowest: Percent | highest: Percent | step: Int {
 
 pub data Temperament {
   // The share of its battery that it keeps in reserve, on top of any estimate.
-  caution: Percent,
+  caution: Caution,
   // The share of its battery that it would spend on a tow, and the minutes by which it would put
   // off its turn for a friend.
   generosity: Percent,
   // It unplugs when its battery is this full.
-  preferred_charge: Percent,
+  preferred_charge: PreferredCharge,
 }
 
 pub fn Temperament.level(self, dial: Dial) -> Percent {
@@ -41,4 +45,14 @@ test "a dial moves by its step, stops at its ends and leaves the others alone" {
   temperament.turn(:generosity, 1)
   temperament.turn(:preferred_charge, 9)
   expect temperament == Temperament { caution: 0, generosity: 60, preferred_charge: 100 }
+}
+
+test "each dial reaches both ends of its range" {
+  (dial, lowest, highest) =
+    each((Dial.caution, 0, 40), (Dial.generosity, 0, 100), (Dial.preferred_charge, 50, 100))
+  var temperament = Temperament { caution: 10, generosity: 50, preferred_charge: 80 }
+  temperament.turn(dial, -99)
+  expect temperament.level(dial) == lowest
+  temperament.turn(dial, 99)
+  expect temperament.level(dial) == highest
 }

@@ -20,6 +20,9 @@ pub fn negotiate(
     next.turns[giver] is some(turn) and is_covered(robots[giver], robots[giver].job(), turn, now)
   }
 
+  // A turn that has begun is never traded.
+  claim if result is not none { schedule.starts_after(giver, now - 1) }
+
   next = try schedule.traded(asker, giver)
   is_agreed = robots[asker].battery.percent() + need_margin <= robots[giver].battery.percent()
     and is_worth_asking(robots[asker], try schedule.turns[asker], try next.turns[asker], now)
