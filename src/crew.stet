@@ -5,7 +5,9 @@ import ./event { Event }
 import ./floor { Spot }
 import ./garden { Garden }
 import ./rescue
-import ./robot { Conditions, Job, Robot, has_preferred_charge, is_at_socket, is_covered }
+import ./robot {
+  Conditions, Job, Robot, has_carried_on, has_preferred_charge, is_at_socket, is_covered,
+}
 import ./schedule { RobotId, Schedule, robot_count }
 import ./temperament { Dial }
 import ./trade
@@ -54,7 +56,7 @@ pub spec fn Crew.has_only_taken_jobs(self, before: Crew) -> Bool {
       and robot.spot == was.spot
       and robot.temperament == was.temperament
       and (robot.state == was.state
-        or (was.state is :free and robot.state is :busy(job) and job.is_new()))
+        or (was.state is :free and robot.state is :busy(job) and job == job.whole()))
   }
 }
 
@@ -196,9 +198,7 @@ pub fn Crew.act(edit self, edit garden: Garden, now: Int, is_cold: Bool, edit ev
   }
 
   // Nobody picks up a job here, where no estimate is asked for.
-  claim every id in 0..robot_count {
-    if @robots[id].job() is some(job) { (old @robots)[id].job()?.work == job.work }
-  }
+  claim every id in 0..robot_count { has_carried_on(@robots[id], (old @robots)[id]) }
 
   for id in 0..robot_count {
     if @is_charging(id, now) {
@@ -211,7 +211,7 @@ pub fn Crew.act(edit self, edit garden: Garden, now: Int, is_cold: Bool, edit ev
 
 fn Crew.work(edit self, id: RobotId, edit garden: Garden, is_cold: Bool, edit events: List<Event>) {
   claim @robots[id].battery.charge <= (old @robots)[id].battery.charge
-  claim if @robots[id].job() is some(job) { (old @robots)[id].job()?.work == job.work }
+  claim has_carried_on(@robots[id], (old @robots)[id])
 
   // All that it does to the others is to move one that's stranded.
   claim every other in 0..robot_count {

@@ -8,7 +8,7 @@ import ./floor { Spot }
 import ./garden { Garden }
 import ./journal { Activity, Journal, Reading, minutes_per_day }
 import ./refusal { Refusal }
-import ./robot { Robot, has_preferred_charge, is_at_socket }
+import ./robot { Robot, has_carried_on, has_preferred_charge, is_at_socket, is_covered }
 import ./schedule { RobotId, robot_count }
 import ./temperament { Dial, Temperament }
 
@@ -41,6 +41,16 @@ pub spec fn Greenhouse.has_charged(self, id: RobotId, before: Greenhouse) -> Boo
 }
 
 pub fn Greenhouse.tick(edit self) {
+  // A robot only takes on a job if it's free, and if its estimate at the start of the minute covers
+  // all of that job until the turn that it now holds.
+  claim every id, was in (old @crew).robots {
+    if was.state is :free and @crew.robots[id].state is :busy(job) {
+      @crew.schedule.turns[id] is some(turn) and is_covered(was, job.whole(), turn, old @now)
+    } else {
+      has_carried_on(@crew.robots[id], was)
+    }
+  }
+
   // A robot only gains charge if it spends the whole minute at the socket, with no job.
   claim every id in 0..robot_count {
     if @has_charged(id, old self) {

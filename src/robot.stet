@@ -26,9 +26,12 @@ pub fn Job.tow(friend: RobotId, spot: Spot) -> Job {
   Job { work: :tow(friend), spot, minutes_left: hitching_minutes }
 }
 
-// Whether none of the work has been done yet.
-pub spec fn Job.is_new(self) -> Bool {
-  @minutes_left == if @work is :chore(chore) { chore.minutes } else { hitching_minutes }
+// Returns the job as it was before any of the work was done.
+pub spec fn Job.whole(self) -> Job {
+  Job {
+    ..self,
+    minutes_left: if @work is :chore(chore) { chore.minutes } else { hitching_minutes },
+  }
 }
 
 // A robot that's free heads for the socket, and waits there.
@@ -111,6 +114,12 @@ pub spec fn is_covered(robot: Robot, job: Job?, turn: Turn, now: Int) -> Bool {
   back_at <= turn.start and work + trip_back + wait + reserve <= robot.battery.charge
 }
 
+// Returns how long the robot needs to finish any job and get to the socket.
+pub spec fn minutes_home(robot: Robot) -> Int {
+  :busy(job) = robot.state else return robot.spot.distance(socket)
+  robot.spot.distance(job.spot) + job.minutes_left + job.spot.distance(socket)
+}
+
 // Returns the charge that it expects to have at `minute`, if it makes the trip and then waits.
 // That's negative if it would run out.
 pub fn Robot.forecast(self, trip: Trip, minute: Int, now: Int) -> Int {
@@ -152,9 +161,19 @@ pub fn Robot.carry_to(edit self, spot: Spot) {
 // What an estimate doesn't know about.
 pub data Conditions { is_muddy: Bool = false, is_cold: Bool = false }
 
+// Whether any job that the robot has is the one that it had before, and is a minute further on.
+pub spec fn has_carried_on(robot: Robot, before: Robot) -> Bool {
+  :busy(job) = robot.state else return true
+  before.state is :busy(was)
+    and job.work == was.work
+    and (job.spot == was.spot or was.minutes_left == 0)
+    and minutes_home(robot) == minutes_home(before) - 1
+}
+
 // Spends a minute off the charger. Returns the job, if that finished it.
 pub fn Robot.act(edit self, conditions: Conditions) -> Job? {
   claim @battery.charge <= old @battery.charge
+  claim has_carried_on(self, old self)
 
   var finished: Job? = none
   match @state {
