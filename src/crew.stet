@@ -25,6 +25,10 @@ pub fn Crew.is_charging(self, id: RobotId, now: Int) -> Bool {
   @robots[id].is_docked() and @schedule.holder(now) == id
 }
 
+pub spec fn Crew.has_only_changed(self, id: RobotId, before: Crew) -> Bool {
+  every other in 0..robot_count { other == id or @robots[other] == before.robots[other] }
+}
+
 pub fn Crew.turn_dial(edit self, id: RobotId, dial: Dial, steps: Int) {
   @robots[id].temperament.turn(dial, steps)
 }
@@ -109,10 +113,9 @@ fn Crew.plan_for(edit self, id: RobotId, garden: Garden, now: Int, edit events: 
   claim @has_covered_changes(old self, now)
   claim @has_only_taken_jobs(old self)
   claim @schedule.turns[id] is not none
+  claim @has_only_changed(id, old self)
   claim every other in 0..robot_count {
-    other == id
-      or (@robots[other] == (old @robots)[other]
-        and (@schedule.turns[other] is none) == ((old @schedule).turns[other] is none))
+    other == id or (@schedule.turns[other] is none) == ((old @schedule).turns[other] is none)
   }
 
   claim @has_unplugged_nobody(old self, now)

@@ -8,7 +8,9 @@ import ./floor { Spot }
 import ./garden { Garden }
 import ./journal { Activity, Journal, Reading, minutes_per_day }
 import ./refusal { Refusal }
-import ./robot { Robot, has_carried_on, has_preferred_charge, is_at_socket, is_covered }
+import ./robot {
+  Robot, has_carried_on, has_chore_at, has_preferred_charge, is_at_socket, is_covered,
+}
 import ./schedule { RobotId, robot_count }
 import ./temperament { Dial, Temperament }
 
@@ -23,6 +25,19 @@ pub type Greenhouse {
   pub readonly garden: Garden,
   pub readonly journal: Journal,
 }
+  // The player's orders can't go around the rules of `tick`. They take no time, book no turn, and
+  // don't move a robot, charge it or give it a job. At most they call off its chore.
+  claim every pub method except [tick] {
+    @now == old @now
+      and @crew.schedule == (old @crew).schedule
+      and every id, was in (old @crew).robots {
+        robot = @crew.robots[id]
+        robot.spot == was.spot
+          and robot.battery.charge == was.battery.charge
+          and (robot.state == was.state
+            or (robot.state is :free and was.job()?.work is some(:chore(_))))
+      }
+  }
 
 // One robot starts out reckless, one fussy and one selfish, so that there's something to improve.
 pub fn Greenhouse.new() -> Greenhouse {
@@ -107,19 +122,48 @@ pub fn Greenhouse.activity(self, id: RobotId) -> Activity {
   if booking.wants_charge(robot, is_work_waiting: false) { :queuing } else { :resting }
 }
 
-pub fn Greenhouse.lay(edit self, spot: Spot, crop: Crop) { @garden.lay(spot, crop) }
+pub fn Greenhouse.lay(edit self, spot: Spot, crop: Crop) {
+  claim if crop == :lettuce and spot != floor.socket and not (old @garden).beds.has(spot) {
+    succeeds
+  }
+
+  claim @crew == old @crew
+
+  @garden.lay(spot, crop)
+}
 
 pub fn Greenhouse.dig_up(edit self, spot: Spot) {
+  // It calls off the chores at that bed, and no other jobs.
+  claim every id, was in (old @crew).robots {
+    robot = @crew.robots[id]
+    if succeeds and has_chore_at(was, spot) {
+      robot.state is :free and robot.battery == was.battery
+    } else {
+      robot == was
+    }
+  }
+
   @garden.dig_up(spot)
   @crew.drop_chores_at(spot)
 }
 
 pub fn Greenhouse.turn_dial(edit self, id: RobotId, dial: Dial, steps: Int) {
+  claim @crew.has_only_changed(id, old @crew)
+  claim @crew.robots[id].battery == (old @crew).robots[id].battery
+
   @crew.turn_dial(id, dial, steps)
 }
 
 pub fn Greenhouse.buy_battery(edit self, id: RobotId) {
-  claim every other in 0..robot_count { not @has_charged(other, old self) }
+  claim succeeds
+    == ((old @crew).robots[id].battery.health() < 100 and (old @garden).coins >= battery_price)
+  claim if fails { identical(self, old self) }
+  claim if succeeds {
+    @garden.coins == (old @garden).coins - battery_price
+      and @crew.robots[id].battery.capacity == battery.new_capacity
+  }
+
+  claim @crew.has_only_changed(id, old @crew)
 
   if @crew.robots[id].battery.health() == 100 { fail Refusal.battery_is_new }
   @garden.spend(battery_price)

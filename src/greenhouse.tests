@@ -22,18 +22,22 @@ test "night lasts from nine to six" {
 }
 
 test "a battery can be bought once the old one is worn and there are coins for it" {
+  id = each(0..robot_count)
   var greenhouse = Greenhouse.new()
-  expect greenhouse.buy_battery(0) fails :battery_is_new
+  expect greenhouse.buy_battery(id) fails :battery_is_new
   greenhouse.run(2 * minutes_per_day)
   greenhouse.garden = Garden.empty(89)
-  expect greenhouse.buy_battery(0) fails :costs(90)
+  expect greenhouse.buy_battery(id) fails :costs(90)
 
   greenhouse.garden = Garden.empty(90)
   before = greenhouse
-  greenhouse.buy_battery(0)
+  greenhouse.buy_battery(id)
   expect greenhouse.garden.coins == 0
-  expect greenhouse.crew.robots[0].battery.health() == 100
-  expect greenhouse.crew.robots[0].battery.charge == before.crew.robots[0].battery.charge
+  expect greenhouse.crew.robots[id].battery.health() == 100
+  expect greenhouse.crew.robots[id].battery.charge == before.crew.robots[id].battery.charge
+  for other, robot in greenhouse.crew.robots {
+    expect other == id or robot == before.crew.robots[other]
+  }
 }
 
 test "a robot turns back if its bed is dug up" {

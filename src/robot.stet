@@ -52,6 +52,10 @@ pub fn Robot.job(self) -> Job? {
   if @state is :busy(job) { job } else { none }
 }
 
+pub spec fn has_chore_at(robot: Robot, spot: Spot) -> Bool {
+  robot.state is :busy(job) and job.work is :chore(_) and job.spot == spot
+}
+
 pub fn Robot.is_docked(self) -> Bool { @state is :free and @spot == socket }
 
 // Claims use this and not `is_docked`, so that a slip in that can't change what they say.

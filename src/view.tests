@@ -92,6 +92,18 @@ test "b asks for a new battery" {
   expect player.press("b").contains("as good as new")
 }
 
+test "b buys a battery for the selected robot, and no other" {
+  selected = each(0..3)
+  var player = Player.new()
+  for _ in 0..2 * minutes_per_day { player.app.greenhouse.tick() }
+  coins = player.app.greenhouse.garden.coins
+  _ = player.press("\t".repeat(selected) + "b")
+  expect player.app.greenhouse.garden.coins == coins - battery_price
+  for id, robot in player.app.greenhouse.crew.robots {
+    expect (robot.battery.health() == 100) == (id == selected)
+  }
+}
+
 test "the table follows a robot through its chore" {
   var player = Player.new()
   expect player.watch(1).contains("off to water") and player.watch(5).contains("watering")
