@@ -7,6 +7,7 @@ import ./garden { Garden }
 import ./rescue
 import ./robot {
   Conditions, Job, Robot, has_carried_on, has_preferred_charge, is_at_socket, is_covered,
+  minutes_home,
 }
 import ./schedule { RobotId, Schedule, robot_count }
 import ./temperament { Dial }
@@ -76,30 +77,64 @@ pub spec fn Crew.has_unplugged_nobody(self, before: Crew, now: Int) -> Bool {
   }
 }
 
+// Whether the robot holds a turn that it isn't done with.
+pub spec fn Crew.is_owed_turn(self, id: RobotId, now: Int) -> Bool {
+  if @robots[id].state is :stranded(_) { return false }
+  @schedule.starts_after(id, now)
+    or (@schedule.holds(id, now) and not has_preferred_charge(@robots[id]))
+}
+
+// Whether a robot that was owed a turn still has one. If that has moved, the robot can get there in
+// time, and if it's later, its estimate covers the longer wait.
+pub spec fn Crew.has_kept_turn(self, id: RobotId, before: Crew, now: Int) -> Bool {
+  was = before.robots[id]
+  if before.is_owed_turn(id, now) and before.schedule.turns[id] is some(held) {
+    @schedule.turns[id] is some(turn)
+      and (turn == held or now + minutes_home(was) <= turn.start)
+      and (turn.start <= held.start or is_covered(was, was.job(), turn, now))
+  }
+}
+
+// Whether all that the robot has done to its friends is to trade with them on fair terms.
+spec fn Crew.has_been_fair(self, id: RobotId, before: Crew, now: Int) -> Bool {
+  @has_only_changed(id, before) and every other in 0..robot_count {
+    (held, turn) = (before.schedule.turns[other], @schedule.turns[other])
+    other == id
+      or turn == held
+      or trade.is_fair(before.robots[id], before.robots[other], held, turn, now)
+  }
+}
+
+// Whether the robot has the turn that it should have once it has planned: none if it's stranded,
+// and if it's free, one that isn't over. With its preferred charge, that mustn't have begun.
+pub spec fn Crew.has_planned(self, id: RobotId, now: Int) -> Bool {
+  match @robots[id].state {
+    :free if has_preferred_charge(@robots[id]) => @schedule.starts_after(id, now)
+    :free => @schedule.ends_after(id, now)
+    :busy(_) => true
+    :stranded(_) => @schedule.turns[id] is none
+  }
+}
+
 // Lets each robot that's free book a turn and choose a job.
 pub fn Crew.plan(edit self, garden: Garden, now: Int, edit events: List<Event>) {
   claim @has_covered_changes(old self, now)
   claim @has_only_taken_jobs(old self)
-
-  // A stranded robot loses its turn. Nobody else does, however they book and trade.
-  claim every id in 0..robot_count {
-    match (old @robots)[id].state {
-      :free => @schedule.turns[id] is not none
-      :busy(_) => (@schedule.turns[id] is none) == ((old @schedule).turns[id] is none)
-      :stranded(_) => @schedule.turns[id] is none
-    }
-  }
-
-  // A robot gives up its turn once it has its preferred charge, and until then nobody can take it.
-  claim every id in 0..robot_count {
-    if @robots[id].state is :free and has_preferred_charge(@robots[id]) {
-      @schedule.starts_after(id, now)
-    }
-  }
-
+  claim every id in 0..robot_count { @has_kept_turn(id, old self, now) }
+  claim every id in 0..robot_count { @has_planned(id, now) }
   claim @has_unplugged_nobody(old self, now)
 
   for id in 0..robot_count {
+    invariant @has_covered_changes(old self, now)
+    invariant @has_only_taken_jobs(old self)
+    invariant @has_unplugged_nobody(old self, now)
+    invariant every other in 0..robot_count { @has_kept_turn(other, old self, now) }
+    invariant every other in 0..id { @has_planned(other, now) }
+    invariant every other in id..robot_count { @robots[other] == (old @robots)[other] }
+    invariant every other in id..robot_count {
+      if (old self).is_owed_turn(other, now) { @is_owed_turn(other, now) }
+    }
+
     match @robots[id].state {
       :free => @plan_for(id, garden, now, edit events)
       :busy(_) => {}
@@ -112,21 +147,12 @@ fn Crew.plan_for(edit self, id: RobotId, garden: Garden, now: Int, edit events: 
   proved require @robots[id].state is :free
   claim @has_covered_changes(old self, now)
   claim @has_only_taken_jobs(old self)
-  claim @schedule.turns[id] is not none
-  claim @has_only_changed(id, old self)
-  claim every other in 0..robot_count {
-    other == id or (@schedule.turns[other] is none) == ((old @schedule).turns[other] is none)
-  }
-
+  claim @has_been_fair(id, old self, now)
+  claim @has_kept_turn(id, old self, now)
   claim @has_unplugged_nobody(old self, now)
+  claim @schedule.ends_after(id, now)
   claim if @robots[id].state is :free and has_preferred_charge(@robots[id]) {
     @schedule.starts_after(id, now)
-  }
-
-  claim every other in 0..robot_count {
-    if other != id and (old @schedule).starts_after(other, now) {
-      @schedule.starts_after(other, now)
-    }
   }
 
   if @needs_new_turn(id, now) {
@@ -169,6 +195,11 @@ fn Crew.offer(edit self, id: RobotId, job: Job, now: Int) -> Bool {
 fn Crew.hurry(edit self, id: RobotId, now: Int, edit events: List<Event>) {
   proved require @robots[id].state is :free
   claim @has_covered_changes(old self, now)
+  claim @has_been_fair(id, old self, now)
+  claim if (old @schedule).turns[id] is some(held) {
+    @schedule.turns[id] is some(turn)
+      and (turn == held or now + minutes_home(@robots[id]) <= turn.start <= held.start)
+  }
 
   if booking.sooner_turn(@schedule, id, @robots[id], now) is some(turn) { @schedule.book(id, turn) }
 

@@ -9,7 +9,7 @@ import ./garden { Garden }
 import ./journal { Activity, Journal, Reading, minutes_per_day }
 import ./refusal { Refusal }
 import ./robot {
-  Robot, has_carried_on, has_chore_at, has_preferred_charge, is_at_socket, is_covered,
+  Robot, has_carried_on, has_chore_at, has_preferred_charge, is_at_socket, is_covered, minutes_home,
 }
 import ./schedule { RobotId, robot_count }
 import ./temperament { Dial, Temperament }
@@ -25,6 +25,12 @@ pub type Greenhouse {
   pub readonly garden: Garden,
   pub readonly journal: Journal,
 }
+  // Nobody is ever out on a job that will make it late for its turn.
+  claim every id, robot in @crew.robots {
+    if robot.state is :busy(_) {
+      @crew.schedule.turns[id] is some(turn) and @now + minutes_home(robot) <= turn.start
+    }
+  }
   // The player's orders can't go around the rules of `tick`. They take no time, book no turn, and
   // don't move a robot, charge it or give it a job. At most they call off its chore.
   claim every pub method except [tick] {
@@ -65,6 +71,18 @@ pub fn Greenhouse.tick(edit self) {
       has_carried_on(@crew.robots[id], was)
     }
   }
+
+  // Whatever was traded, each robot that isn't stranded still has a turn to come.
+  claim every id, was in (old @crew).robots {
+    if was.state is :stranded(_) {
+      @crew.schedule.turns[id] is none
+    } else {
+      @crew.schedule.ends_after(id, old @now)
+    }
+  }
+
+  // A turn that's still to come is only put off if the robot's estimate covers the longer wait.
+  claim every id in 0..robot_count { @crew.has_kept_turn(id, old @crew, old @now) }
 
   // A robot only gains charge if it spends the whole minute at the socket, with no job.
   claim every id in 0..robot_count {

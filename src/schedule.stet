@@ -35,6 +35,10 @@ pub spec fn Schedule.starts_after(self, id: RobotId, minute: Int) -> Bool {
   @turns[id] is some(turn) and turn.start > minute
 }
 
+pub spec fn Schedule.ends_after(self, id: RobotId, minute: Int) -> Bool {
+  @turns[id] is some(turn) and turn.start + turn.length > minute
+}
+
 // Whether `turn` keeps clear of the other robots' turns.
 pub spec fn Schedule.is_free_for(self, id: RobotId, turn: Turn) -> Bool {
   every other in 0..robot_count { other == id or are_apart(@turns[other], turn) }
