@@ -212,6 +212,16 @@ fn Crew.hurry(edit self, id: RobotId, now: Int, edit events: List<Event>) {
   }
 }
 
+// Whether the robot has had a minute's charge if it was at the socket in its turn, and else none.
+pub spec fn Crew.has_charged_as_booked(self, id: RobotId, before: Crew, now: Int) -> Bool {
+  (robot, was) = (@robots[id], before.robots[id])
+  if is_at_socket(was) and before.schedule.holds(id, now) {
+    is_at_socket(robot) and robot.battery == was.battery.charged()
+  } else {
+    robot.battery.charge <= was.battery.charge
+  }
+}
+
 // Spends the minute `now` as planned.
 pub fn Crew.act(edit self, edit garden: Garden, now: Int, is_cold: Bool, edit events: List<Event>) {
   // Otherwise a robot could be towed in and charged in the same minute.
@@ -219,22 +229,21 @@ pub fn Crew.act(edit self, edit garden: Garden, now: Int, is_cold: Bool, edit ev
     if @robots[id].state is :stranded(_) { @schedule.turns[id] is none }
   }
 
-  claim every id in 0..robot_count {
-    if @robots[id].battery.charge > (old @robots)[id].battery.charge {
-      @schedule.holds(id, now) and is_at_socket((old @robots)[id]) and is_at_socket(@robots[id])
-    }
-  }
-
-  claim every id in 0..robot_count {
-    if is_at_socket((old @robots)[id]) and @schedule.holds(id, now) {
-      @robots[id].battery == (old @robots)[id].battery.charged()
-    }
-  }
+  claim every id in 0..robot_count { @has_charged_as_booked(id, old self, now) }
 
   // Nobody picks up a job here, where no estimate is asked for.
   claim every id in 0..robot_count { has_carried_on(@robots[id], (old @robots)[id]) }
+  claim every id in 0..robot_count { rescue.has_advanced(@robots, old @robots, id) }
 
   for id in 0..robot_count {
+    invariant every done in 0..id { @has_charged_as_booked(done, old self, now) }
+    invariant every done in 0..id { has_carried_on(@robots[done], (old @robots)[done]) }
+    invariant every done in 0..id { rescue.has_advanced(@robots, old @robots, done) }
+    invariant every later in id..robot_count {
+      (robot, was) = (@robots[later], (old @robots)[later])
+      robot == was or (rescue.has_helper(old @robots, later) and rescue.was_carried(robot, was))
+    }
+
     if @is_charging(id, now) {
       @robots[id].charge()
     } else {
@@ -246,15 +255,14 @@ pub fn Crew.act(edit self, edit garden: Garden, now: Int, is_cold: Bool, edit ev
 fn Crew.work(edit self, id: RobotId, edit garden: Garden, is_cold: Bool, edit events: List<Event>) {
   claim @robots[id].battery.charge <= (old @robots)[id].battery.charge
   claim has_carried_on(@robots[id], (old @robots)[id])
+  claim rescue.has_advanced(@robots, old @robots, id)
+  claim if is_at_socket((old @robots)[id]) { is_at_socket(@robots[id]) }
 
-  // All that it does to the others is to move one that's stranded.
-  claim every other in 0..robot_count {
-    (robot, was) = (@robots[other], (old @robots)[other])
+  // All that it does to the others is to move the one that it's towing.
+  claim every other, was in old @robots {
     other == id
-      or robot == was
-      or (was.state is :stranded(_)
-        and robot.battery == was.battery
-        and (robot.state == was.state or is_at_socket(robot)))
+      or @robots[other] == was
+      or (rescue.is_fetching((old @robots)[id], other) and rescue.was_carried(@robots[other], was))
   }
 
   finished = @robots[id].act(Conditions { is_muddy: garden.is_muddy(@robots[id].spot), is_cold })

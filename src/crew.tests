@@ -1,11 +1,12 @@
+import ./battery { Battery }
 import ./fixtures { garden_with, robot_with, schedule_of, tiles_out }
 
 type Scene { crew: Crew, garden: Garden = Garden.empty(0), now: Int = 0, events: List<Event> = [] }
 
-fn Scene.run(edit self, minutes: Size) {
+fn Scene.run(edit self, minutes: Size, is_cold: Bool = false) {
   for _ in 0..minutes {
     @crew.plan(@garden, @now, edit @events)
-    @crew.act(edit @garden, @now, false, edit @events)
+    @crew.act(edit @garden, @now, is_cold, edit @events)
     @now += 1
   }
 }
@@ -113,6 +114,32 @@ test "the gardener fetches a robot that's too far for its friends' generosity" {
   expect scene.events == [:stranded(0)]
   scene.run(1)
   expect scene.events.last() == :wheeled_home(0) and scene.crew.robots[0].is_docked()
+}
+
+// These friends turn generous just as the gardener is due. In the cold, the whole tow is too much
+// for one of them. Returns how the rescue goes.
+fn late_rescue(helpers: [RobotId]) -> List<Event> {
+  old_friend = Robot.new(robot_with(80).temperament, Battery.new(80, 110_000))
+  var scene = Scene { crew: Crew.new([robot_with(0, column: 23), old_friend, old_friend]) }
+  scene.run(rescue.gardener_delay)
+  for id in helpers { scene.crew.turn_dial(id, :generosity, 10) }
+
+  scene.run(6 * 60, is_cold: true)
+  scene.events.filter(happened => happened is not :traded(_, _))
+}
+
+test "the gardener waits for a tow that's under way, and fetches both robots if it fails" {
+  expect late_rescue([1]) == [:stranded(0), :stranded(1), :wheeled_home(0), :wheeled_home(1)]
+}
+
+test "a second friend finishes a tow that failed, and goes back for the first" {
+  expect late_rescue([1, 2]) == [:stranded(0), :stranded(1), :towed_home(2, 0), :towed_home(2, 1)]
+}
+
+test "a robot that goes flat at the wall isn't stranded, and keeps its turn" {
+  robots = [robot_with(0), robot_with(10), robot_with(80)]
+  var scene = Scene { crew: Crew { robots, schedule: schedule_of([(20, 30), (0, 20)]) } }
+  expect scene.charging_minutes(0, 22) == [20, 21] and scene.events == []
 }
 
 test "all three get home even if they're stranded at once" {

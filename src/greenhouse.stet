@@ -8,6 +8,7 @@ import ./floor { Spot }
 import ./garden { Garden }
 import ./journal { Activity, Journal, Reading, minutes_per_day }
 import ./refusal { Refusal }
+import ./rescue
 import ./robot {
   Robot, has_carried_on, has_chore_at, has_preferred_charge, is_at_socket, is_covered, minutes_home,
 }
@@ -31,6 +32,7 @@ pub type Greenhouse {
       @crew.schedule.turns[id] is some(turn) and @now + minutes_home(robot) <= turn.start
     }
   }
+  claim every id in 0..robot_count { rescue.is_on_time(@crew.robots, id) }
   // The player's orders can't go around the rules of `tick`. They take no time, book no turn, and
   // don't move a robot, charge it or give it a job. At most they call off its chore.
   claim every pub method except [tick] {
@@ -44,6 +46,12 @@ pub type Greenhouse {
             or (robot.state is :free and was.job()?.work is some(:chore(_))))
       }
   }
+
+// That's four hours until the gardener is due, and then a tow by each friend. With `tick`'s claim
+// that the minutes count up, this says that a stranded robot always gets home.
+pub proof fn nobody_is_stranded_for_six_hours(greenhouse: Greenhouse, id: RobotId) {
+  claim if greenhouse.crew.robots[id].state is :stranded(minutes) { minutes < 6 * 60 }
+}
 
 // One robot starts out reckless, one fussy and one selfish, so that there's something to improve.
 pub fn Greenhouse.new() -> Greenhouse {
@@ -119,10 +127,24 @@ pub fn Greenhouse.tick(edit self) {
     }
   }
 
+  // A stranded robot's minutes count up until it's home.
+  claim every id, was in (old @crew).robots {
+    robot = @crew.robots[id]
+    if was.state is :stranded(minutes) {
+      is_at_socket(robot) or (robot.state is :stranded(longer) and longer == minutes + 1)
+    }
+  }
+
   var events = List<Event>()
   @crew.plan(@garden, @now, edit events)
   readings = [@reading(0), @reading(1), @reading(2)]
+  spec planned = @crew.robots
+  prove every id in 0..robot_count { rescue.is_on_time(planned, id) }
   @crew.act(edit @garden, @now, @is_night(), edit events)
+  prove every id in 0..robot_count { rescue.is_on_time(@crew.robots, id) } by {
+    rescue.stays_on_time(@crew.robots, planned, id)
+  }
+
   for (crop, loss) in @garden.grow() { events.push(:lost(crop, loss)) }
   @journal.record(@now, readings, events)
   @now += 1

@@ -1,5 +1,5 @@
 // Who goes to the help of a stranded robot.
-import ./robot { Job, Robot }
+import ./robot { Job, Robot, has_carried_on, is_at_socket, minutes_home }
 import ./schedule { RobotId, robot_count }
 
 // The gardener wheels a robot home if it has lain this many minutes and no friend is coming.
@@ -33,6 +33,63 @@ pub spec fn is_open(robots: [Robot; robot_count], job: Job) -> Bool {
   robots[friend].state is :stranded(_)
     and job == Job.tow(friend, robots[friend].spot)
     and not has_helper(robots, friend)
+}
+
+pub spec fn was_carried(robot: Robot, before: Robot) -> Bool {
+  robot.battery == before.battery and (robot.state == before.state or is_at_socket(robot))
+}
+
+// Whether a minute has passed for the robot, as far as rescues go. If it was stranded, it's home or
+// has been out a minute longer. With no friend coming, the gardener fetches it just when that's
+// due. If it was a helper, it keeps going until its friend is home or it's stranded itself.
+pub spec fn has_advanced(
+  robots: [Robot; robot_count],
+  before: [Robot; robot_count],
+  id: RobotId,
+) -> Bool {
+  robot = robots[id]
+  match before[id].state {
+    :stranded(minutes) => {
+      is_still_out = robot.state is :stranded(longer) and longer == minutes + 1
+      if has_helper(before, id) { return is_still_out or is_at_socket(robot) }
+      if minutes + 1 < 4 * 60 { is_still_out } else { is_at_socket(robot) }
+    }
+    _ if robot.state is :stranded(minutes) => minutes == 0
+    :busy(job) if job.work is :tow(friend) =>
+      is_fetching(robot, friend) or is_at_socket(robots[friend])
+    else => true
+  }
+}
+
+// Returns how long a friend can have kept the gardener from a robot that's this many minutes
+// overdue. A tow takes under an hour. A friend whose tow fails is stranded too, and so can't try
+// again.
+spec fn time_taken(friend: Robot, id: RobotId, overdue: Int) -> Int {
+  if is_fetching(friend, id) { return 60 - minutes_home(friend) }
+  if friend.state is :stranded(minutes) and minutes <= overdue { 60 } else { 0 }
+}
+
+// Whether its friends' tows account for all the time that the robot is overdue, if it's stranded.
+pub spec fn is_on_time(robots: [Robot; robot_count], id: RobotId) -> Bool {
+  :stranded(minutes) = robots[id].state else return true
+  overdue = minutes - gardener_delay
+  overdue
+    < time_taken(robots[0], id, overdue)
+      + time_taken(robots[1], id, overdue)
+      + time_taken(robots[2], id, overdue)
+}
+
+pub proof fn stays_on_time(
+  robots: [Robot; robot_count],
+  before: [Robot; robot_count],
+  id: RobotId,
+) {
+  require are_tows_valid(before)
+  require every other in 0..robot_count {
+    has_advanced(robots, before, other) and has_carried_on(robots[other], before[other])
+  }
+
+  claim if is_on_time(before, id) { is_on_time(robots, id) } by { cases id }
 }
 
 pub fn is_help_coming(robots: [Robot; robot_count], friend: RobotId) -> Bool {

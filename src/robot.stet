@@ -43,6 +43,8 @@ pub type Robot {
   pub readonly spot: Spot,
   pub readonly state: State,
 }
+  // A robot that goes flat at the wall isn't stranded.
+  claim if @state is :stranded(_) { @spot != socket }
 
 pub fn Robot.new(temperament: Temperament, battery: Battery, spot: Spot = socket) -> Robot {
   Robot { temperament, battery, spot, state: :free }
@@ -196,6 +198,8 @@ pub fn Robot.act(edit self, conditions: Conditions) -> Job? {
 }
 
 fn Robot.work_on(edit self, take job: Job, conditions: Conditions) -> Job? {
+  proved require @state == :busy(job)
+
   if @spot != job.spot {
     @move_toward(job.spot, driving_effort, conditions)
   } else if job.minutes_left > 0 {
@@ -213,6 +217,8 @@ fn Robot.work_on(edit self, take job: Job, conditions: Conditions) -> Job? {
 
 // Pulling out of mud takes two and a half times the effort.
 fn Robot.move_toward(edit self, goal: Spot, effort: Size, conditions: Conditions) {
+  proved require @state is not :stranded(_)
+
   @exert(if conditions.is_muddy { effort * 5 / 2 } else { effort }, conditions)
   @spot = @spot.step_toward(goal)
 }
