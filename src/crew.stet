@@ -116,12 +116,21 @@ pub spec fn Crew.has_planned(self, id: RobotId, now: Int) -> Bool {
   }
 }
 
+// Whether the robot has taken no chore since `before` while there's a friend that it should tow.
+pub spec fn Crew.has_put_tows_first(self, id: RobotId, before: Crew) -> Bool {
+  was = before.robots[id]
+  if was.state is :free and @robots[id].state is :busy(job) and job.work is :chore(_) {
+    every friend in 0..robot_count { not rescue.should_tow(@robots, was, friend) }
+  }
+}
+
 // Lets each robot that's free book a turn and choose a job.
 pub fn Crew.plan(edit self, garden: Garden, now: Int, edit events: List<Event>) {
   claim @has_covered_changes(old self, now)
   claim @has_only_taken_jobs(old self)
   claim every id in 0..robot_count { @has_kept_turn(id, old self, now) }
   claim every id in 0..robot_count { @has_planned(id, now) }
+  claim every id in 0..robot_count { @has_put_tows_first(id, old self) }
   claim @has_unplugged_nobody(old self, now)
 
   for id in 0..robot_count {
@@ -130,6 +139,7 @@ pub fn Crew.plan(edit self, garden: Garden, now: Int, edit events: List<Event>) 
     invariant @has_unplugged_nobody(old self, now)
     invariant every other in 0..robot_count { @has_kept_turn(other, old self, now) }
     invariant every other in 0..id { @has_planned(other, now) }
+    invariant every other in 0..id { @has_put_tows_first(other, old self) }
     invariant every other in id..robot_count { @robots[other] == (old @robots)[other] }
     invariant every other in id..robot_count {
       if (old self).is_owed_turn(other, now) { @is_owed_turn(other, now) }
@@ -149,6 +159,7 @@ fn Crew.plan_for(edit self, id: RobotId, garden: Garden, now: Int, edit events: 
   claim @has_only_taken_jobs(old self)
   claim @has_been_fair(id, old self, now)
   claim @has_kept_turn(id, old self, now)
+  claim @has_put_tows_first(id, old self)
   claim @has_unplugged_nobody(old self, now)
   claim @schedule.ends_after(id, now)
   claim if @robots[id].state is :free and has_preferred_charge(@robots[id]) {

@@ -107,6 +107,25 @@ test "a friend that can't afford a tow charges, and then goes" {
   expect scene.events.has(:towed_home(1, 0))
 }
 
+// Returns a scene in which the first robot has just been stranded, and beds by the wall need water.
+fn tow_or_chore(helper: Robot) -> Scene {
+  var scene = Scene { crew: Crew.new([robot_with(0, column: 20), helper, robot_with(0)]) }
+  scene.run(1)
+  scene.garden = garden_with([1, 2, 3, 4, 5, 6, 7, 8, 9])
+  scene
+}
+
+test "a friend's next job is the tow and not a nearer chore, even if it has to charge first" {
+  (percent, has_to_charge) = each((80, false), (25, true))
+  var scene = tow_or_chore(robot_with(percent, generosity: 100)), minutes_charged = 0
+  while scene.crew.robots[1].job() is none and scene.now < rescue.gardener_delay {
+    minutes_charged += scene.charging_minutes(1, 1).size
+  }
+
+  expect scene.crew.robots[1].job()?.work == :tow(0)
+  expect (minutes_charged > 0) == has_to_charge
+}
+
 test "the gardener fetches a robot that's too far for its friends' generosity" {
   stingy = robot_with(80, generosity: 10)
   var scene = Scene { crew: Crew.new([robot_with(1, column: 9), stingy, stingy]) }

@@ -127,6 +127,11 @@ pub fn Greenhouse.tick(edit self) {
     }
   }
 
+  // A tow comes before any chore.
+  claim before Crew.act(planned, _, _, _, _) {
+    every id in 0..robot_count { planned.has_put_tows_first(id, old @crew) }
+  }
+
   // A stranded robot's minutes count up until it's home.
   claim every id, was in (old @crew).robots {
     robot = @crew.robots[id]

@@ -104,9 +104,23 @@ fn tow_budget(helper: Robot) -> Int {
   min(helper.battery.share(helper.temperament.generosity), usable)
 }
 
+// Whether the friend is stranded with no help coming, and the tow is within both the helper's
+// generosity and what its preferred charge leaves above its reserve.
+pub spec fn should_tow(robots: [Robot; robot_count], helper: Robot, friend: RobotId) -> Bool {
+  (capacity, dials) = (helper.battery.capacity, helper.temperament)
+  energy = helper.trip(Job.tow(friend, robots[friend].spot)).energy
+  robots[friend].state is :stranded(_)
+    and not has_helper(robots, friend)
+    and energy <= capacity * dials.generosity / 100
+    and energy + capacity * dials.caution / 100 <= capacity * dials.preferred_charge / 100
+}
+
 // Returns the tows that the helper is generous enough to try. It may not be able to afford them.
 pub fn tows_for(robots: [Robot; robot_count], helper: Robot) -> List<Job> {
   claim every job in result { job.work is :tow(_) and is_open(robots, job) }
+  claim every friend in 0..robot_count {
+    result.any(job => job.work == :tow(friend)) == should_tow(robots, helper, friend)
+  }
 
   var tows = List<Job>()
   for id, friend in robots {
