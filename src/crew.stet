@@ -6,8 +6,8 @@ import ./floor { Spot }
 import ./garden { Garden }
 import ./rescue
 import ./robot {
-  Conditions, Job, Robot, has_carried_on, has_preferred_charge, is_at_socket, is_covered,
-  minutes_home,
+  Conditions, Job, Robot, has_carried_on, has_nearly_watered, has_paid, has_preferred_charge,
+  is_at_socket, is_covered, minutes_home,
 }
 import ./schedule { RobotId, Schedule, robot_count }
 import ./temperament { Dial }
@@ -191,7 +191,7 @@ fn Crew.needs_new_turn(self, id: RobotId, now: Int) -> Bool {
 
 // Offers a job with the turn that the robot holds, and then with one that's timed for the job.
 fn Crew.offer(edit self, id: RobotId, job: Job, now: Int) -> Bool {
-  proved require rescue.is_open(@robots, job)
+  proved require job == job.whole(), rescue.is_open(@robots, job)
   claim if result { @has_covered_changes(old self, now) } else { self == old self }
 
   if @schedule.turns[id] is some(held) and @robots[id].offer(job, held, now) { return true }
@@ -233,6 +233,24 @@ pub spec fn Crew.has_charged_as_booked(self, id: RobotId, before: Crew, now: Int
   }
 }
 
+// Whether the robot has paid for a minute on the tile where it stood, unless it was charging or
+// stranded. That tile may have turned to mud within the minute, if a friend finished watering it.
+pub spec fn Crew.has_paid_for_minute(
+  self,
+  id: RobotId,
+  before: Crew,
+  garden: Garden,
+  now: Int,
+  is_cold: Bool,
+) -> Bool {
+  (robot, was) = (@robots[id], before.robots[id])
+  was.state is :stranded(_)
+    or (is_at_socket(was) and before.schedule.holds(id, now))
+    or has_paid(robot, was, Conditions { is_muddy: garden.is_muddy(was.spot), is_cold })
+    or (has_paid(robot, was, Conditions { is_muddy: true, is_cold })
+      and any friend in 0..id { has_nearly_watered(before.robots[friend], was.spot) })
+}
+
 // Spends the minute `now` as planned.
 pub fn Crew.act(edit self, edit garden: Garden, now: Int, is_cold: Bool, edit events: List<Event>) {
   // Otherwise a robot could be towed in and charged in the same minute.
@@ -245,11 +263,22 @@ pub fn Crew.act(edit self, edit garden: Garden, now: Int, is_cold: Bool, edit ev
   // Nobody picks up a job here, where no estimate is asked for.
   claim every id in 0..robot_count { has_carried_on(@robots[id], (old @robots)[id]) }
   claim every id in 0..robot_count { rescue.has_advanced(@robots, old @robots, id) }
+  claim every id in 0..robot_count { @has_paid_for_minute(id, old self, old garden, now, is_cold) }
 
   for id in 0..robot_count {
     invariant every done in 0..id { @has_charged_as_booked(done, old self, now) }
     invariant every done in 0..id { has_carried_on(@robots[done], (old @robots)[done]) }
     invariant every done in 0..id { rescue.has_advanced(@robots, old @robots, done) }
+    invariant every done in 0..id {
+      @has_paid_for_minute(done, old self, old garden, now, is_cold)
+    }
+
+    invariant every spot: Spot {
+      garden.is_muddy(spot) == (old garden).is_muddy(spot)
+        or (garden.is_muddy(spot)
+          and any done in 0..id { has_nearly_watered((old @robots)[done], spot) })
+    }
+
     invariant every later in id..robot_count {
       (robot, was) = (@robots[later], (old @robots)[later])
       robot == was or (rescue.has_helper(old @robots, later) and rescue.was_carried(robot, was))
@@ -266,6 +295,16 @@ pub fn Crew.act(edit self, edit garden: Garden, now: Int, is_cold: Bool, edit ev
 fn Crew.work(edit self, id: RobotId, edit garden: Garden, is_cold: Bool, edit events: List<Event>) {
   claim @robots[id].battery.charge <= (old @robots)[id].battery.charge
   claim has_carried_on(@robots[id], (old @robots)[id])
+  claim has_paid(@robots[id], (old @robots)[id], Conditions {
+    is_muddy: (old garden).is_muddy((old @robots)[id].spot),
+    is_cold,
+  })
+
+  claim every spot: Spot {
+    garden.is_muddy(spot) == (old garden).is_muddy(spot)
+      or (garden.is_muddy(spot) and has_nearly_watered((old @robots)[id], spot))
+  }
+
   claim rescue.has_advanced(@robots, old @robots, id)
   claim if is_at_socket((old @robots)[id]) { is_at_socket(@robots[id]) }
 

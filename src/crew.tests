@@ -71,6 +71,27 @@ test "a robot charges first for a chore that it can't afford yet" {
   expect scene.crew.robots[0].job()?.spot == tiles_out(20)
 }
 
+// Returns what the robot spends in a minute, with a bed this far out that was just watered.
+fn cost_of_minute(robot: Robot, mud_column: floor.Column, is_cold: Bool = false) -> Int {
+  var scene = Scene { crew: Crew.new([robot; 3]), garden: garden_with([mud_column]) }
+  _ = scene.garden.tend(tiles_out(mud_column), :water)
+  scene.run(1, is_cold)
+  robot.battery.charge - scene.crew.robots[0].battery.charge
+}
+
+test "it's the mud under a robot that costs it, and not the mud ahead or behind" {
+  driver = robot_with(80, column: 5)
+  dry = cost_of_minute(driver, mud_column: 20)
+  expect dry > 0 and cost_of_minute(driver, mud_column: 5) == dry * 5 / 2
+  expect cost_of_minute(driver, mud_column: each(4, 6)) == dry
+}
+
+test "the cold adds a quarter to a drive or a wait" {
+  robot = robot_with(80, column: each(0, 5))
+  warm = cost_of_minute(robot, mud_column: 20)
+  expect warm > 0 and cost_of_minute(robot, mud_column: 20, is_cold: true) == warm * 5 / 4
+}
+
 test "a robot that runs flat is stranded, and gives up its turn" {
   robots = [robot_with(1, column: 9), robot_with(80), robot_with(80)]
   var scene = Scene { crew: Crew { robots, schedule: schedule_of([(9, 30)]) } }

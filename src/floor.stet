@@ -17,6 +17,8 @@ pub fn Spot.distance(self, other: Spot) -> Size {
 
 pub fn Spot.step_toward(self, goal: Spot) -> Spot {
   claim result.distance(goal) == max(@distance(goal) - 1, 0)
+  claim (result.column - @column).abs() + (result.row - @row).abs()
+    == if self == goal { 0 } else { 1 }
 
   across = goal.column - @column
   down = goal.row - @row

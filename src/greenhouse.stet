@@ -127,6 +127,17 @@ pub fn Greenhouse.tick(edit self) {
     }
   }
 
+  // `Crew.act` claims what a minute costs each robot. It runs just once, on the real floor and in
+  // the real weather, and has the last word on the crew.
+  claim Crew.act.calls.size == 1
+  claim every Crew.act(acted, _, _, _, _) returned _ { acted == @crew }
+  claim before Crew.act(planned, beds, minute, is_cold, _) {
+    planned.has_only_taken_jobs(old @crew)
+      and identical(beds, old @garden)
+      and minute == old @now
+      and is_cold == not (6 <= minute / 60 % 24 < 21)
+  }
+
   // A tow comes before any chore.
   claim before Crew.act(planned, _, _, _, _) {
     every id in 0..robot_count { planned.has_put_tows_first(id, old @crew) }

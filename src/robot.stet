@@ -45,6 +45,8 @@ pub type Robot {
 }
   // A robot that goes flat at the wall isn't stranded.
   claim if @state is :stranded(_) { @spot != socket }
+  // A chore is over as soon as its work is done.
+  claim if @state is :busy(job) and job.work is :chore(_) { job.minutes_left > 0 }
 
 pub fn Robot.new(temperament: Temperament, battery: Battery, spot: Spot = socket) -> Robot {
   Robot { temperament, battery, spot, state: :free }
@@ -141,6 +143,7 @@ pub fn Robot.can_afford(self, job: Job?, turn: Turn, now: Int) -> Bool {
 
 // Offers the robot a job to do before `turn`, and returns whether it accepted.
 pub fn Robot.offer(edit self, job: Job, turn: Turn, now: Int) -> Bool {
+  proved require job == job.whole()
   claim result == (old @state is :free and is_covered(old self, job, turn, now))
   claim self == if result { Robot { ..old self, state: :busy(job) } } else { old self }
 
@@ -167,6 +170,36 @@ pub fn Robot.carry_to(edit self, spot: Spot) {
 // What an estimate doesn't know about.
 pub data Conditions { is_muddy: Bool = false, is_cold: Bool = false }
 
+// Returns the joules that the robot's next minute off the charger really takes.
+pub spec fn real_cost(robot: Robot, conditions: Conditions) -> Int {
+  claim 0 <= result <= battery.new_capacity
+
+  (estimate, is_moving) = match robot.state {
+    :stranded(_) => (0, false)
+    :free if robot.spot == socket => (waiting_effort, false)
+    :free => (driving_effort, true)
+    :busy(job) if robot.spot != job.spot => (driving_effort, true)
+    :busy(job) if job.minutes_left > 0 and job.work is :chore(chore) => (Int(chore.effort), false)
+    :busy(job) => (towing_effort, job.minutes_left == 0)
+  }
+
+  effort = if is_moving and conditions.is_muddy { estimate * 250 / 100 } else { estimate }
+  percent = (if conditions.is_cold { 125 } else { 100 }) + (100 - robot.battery.health()) / 2
+  effort * percent / 100
+}
+
+// Whether the battery has paid for a minute in these conditions, in both charge and wear.
+pub spec fn has_paid(robot: Robot, before: Robot, conditions: Conditions) -> Bool {
+  robot.battery == before.battery.drained(real_cost(before, conditions))
+}
+
+pub spec fn has_nearly_watered(robot: Robot, spot: Spot) -> Bool {
+  robot.state is :busy(job)
+    and job.work == :chore(:water)
+    and job.spot == spot
+    and job.minutes_left == 1
+}
+
 // Whether any job that the robot has is the one that it had before, and is a minute further on.
 pub spec fn has_carried_on(robot: Robot, before: Robot) -> Bool {
   :busy(job) = robot.state else return true
@@ -179,6 +212,7 @@ pub spec fn has_carried_on(robot: Robot, before: Robot) -> Bool {
 // Spends a minute off the charger. Returns the job, if that finished it.
 pub fn Robot.act(edit self, conditions: Conditions) -> Job? {
   claim @battery.charge <= old @battery.charge
+  claim has_paid(self, old self, conditions)
   claim has_carried_on(self, old self)
 
   var finished: Job? = none

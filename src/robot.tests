@@ -42,6 +42,13 @@ test "in fair conditions an estimate is exact" (spot: Spot, chore: Chore, is_tow
   expect robot.battery.charge == battery.new_capacity - trip.energy
 }
 
+test "in fair conditions a wait costs just what the robot expects" (minutes: u8) {
+  var robot = robot_with(100)
+  expected = robot.forecast(robot.trip(none), minutes, 0)
+  for _ in 0..minutes { _ = robot.act(Conditions {}) }
+  expect robot.battery.charge == expected
+}
+
 test "mud or cold strands a robot that kept no reserve" {
   conditions = each(Conditions { is_muddy: true }, Conditions { is_cold: true })
   var robot = robot_with(18)
