@@ -70,6 +70,9 @@ pub spec fn Greenhouse.has_charged(self, id: RobotId, before: Greenhouse) -> Boo
 }
 
 pub fn Greenhouse.tick(edit self) {
+  claim terminates
+  claim @now == old @now + 1
+
   // A robot only takes on a job if it's free, and if its estimate at the start of the minute covers
   // all of that job until the turn that it now holds.
   claim every id, was in (old @crew).robots {

@@ -76,6 +76,11 @@ fn Schedule.room(self, id: RobotId, start: Int, wanted: Length) -> Int {
   room
 }
 
+spec fn Schedule.minutes_to_end(self, id: RobotId, from: Int) -> Int {
+  turn = @turns[id] else return 0
+  max(turn.start + turn.length - from, 0)
+}
+
 // Finds the first gap from `earliest` of at least `shortest` minutes, and returns up to `wanted` of
 // them. The robot's own turn counts as free, since a new one would replace it.
 pub fn Schedule.opening(
@@ -91,6 +96,8 @@ pub fn Schedule.opening(
 
   var start = earliest
   loop {
+    decreases @minutes_to_end(0, start) + @minutes_to_end(1, start) + @minutes_to_end(2, start)
+
     length = @room(id, start, wanted)
     if length >= shortest { return Turn { start, length } }
     start += 1
