@@ -30,6 +30,14 @@ test "a dry bed stops growing, and withers just once" {
   expect bed.losses_in(2_000) == [:withered] and bed.growth == 0
 }
 
+test "a crop withers after four hours dry, and water starts that count again" {
+  var bed = Bed { crop: :tomato, growth: 1, water_left: 0 }
+  expect bed.losses_in(239) == []
+  _ = bed.tend(:water)
+  expect bed.losses_in(bed.water_left + 239) == []
+  expect bed.grow() == :withered
+}
+
 test "weeds stop a bed from growing until they're pulled" {
   var bed = Bed { crop: :tomato, unweeded_for: 780 }
   expect bed.losses_in(10) == [] and bed.growth == 0

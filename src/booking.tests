@@ -14,6 +14,13 @@ test "a tired robot keeps a short turn sooner than go to the back of the queue" 
   expect sooner_turn(schedule_of([(10, 5), (0, 10), (15, 40)]), 0, robot_with(5), 0) is none
 }
 
+test "a robot settles for a gap that's half the length it wants, and no less" {
+  robot = robot_with(0)
+  half = robot.battery.minutes_to(80).ceil_div(2)
+  expect next_turn(schedule_of([(half, 30)]), 1, robot, 0) == Turn { start: 0, length: half }
+  expect next_turn(schedule_of([(half - 1, 30)]), 1, robot, 0).start == half + 29
+}
+
 test "an idle robot lets its charge sag further than one with work waiting" {
   expect wants_charge(robot_with(70), true) and not wants_charge(robot_with(70), false)
   expect wants_charge(robot_with(60), false) and not wants_charge(robot_with(80), true)

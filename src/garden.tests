@@ -19,6 +19,13 @@ test "a bed needs a free tile, enough light and enough coins" {
   expect garden.lay(sun, :lettuce) fails :occupied
 }
 
+test "tomatoes grow from 8 tiles out, and melons from 16" {
+  (crop, column) = each((Crop.tomato, 8), (Crop.melon, 16))
+  var garden = Garden.empty(100)
+  expect garden.lay(Spot { column: column - 1, row: 0 }, crop) fails :too_shady(_)
+  expect garden.lay(Spot { column, row: 0 }, crop) succeeds
+}
+
 test "a harvest is paid for once" {
   var garden = Garden.starter()
   ripe = Spot { column: 4, row: 5 }

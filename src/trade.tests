@@ -30,3 +30,9 @@ test "a robot doesn't ask for a turn that it can't reach, or that has begun" {
 test "a robot doesn't swap a long turn for a scrap of one" {
   expect negotiate(schedule_of([(10, 2), (12, 9), (21, 30)]), [kind, kind, tired], 2, 0, 0) is none
 }
+
+test "a robot will trade down to half of its turn, and no further" {
+  (length, is_agreed) = each((15, true), (14, false))
+  booked = schedule_of([(10, length), (10, 9), (50, 30)])
+  expect (negotiate(booked, [kind, kind, tired], 2, 0, 0) is not none) == is_agreed
+}
