@@ -1,5 +1,7 @@
 import ./battery { Capacity, Percent }
+import ./fixtures { robot_with }
 import ./floor { Column }
+import ./wording
 
 fn Greenhouse.run(edit self, minutes: Size) {
   for _ in 0..minutes { @tick() }
@@ -46,6 +48,40 @@ test "a robot turns back if its bed is dug up" {
   job = greenhouse.crew.robots[0].job() else panic("the first robot has no chore")
   greenhouse.dig_up(job.spot)
   expect greenhouse.crew.robots[0].state is :free
+}
+
+fn without_beds(robots: [Robot; robot_count]) -> Greenhouse {
+  Greenhouse { ..Greenhouse.new(), crew: Crew.new(robots), garden: Garden.empty(0) }
+}
+
+test "a robot at the wall only counts as queuing if it's low and it isn't its turn" {
+  var greenhouse = without_beds([robot_with(10), robot_with(10), robot_with(80)])
+  greenhouse.run(2)
+  expect [0, 1, 2].map(id => greenhouse.journal.reading(id, 1)?.activity)
+    == [:charging, :queuing, :resting]
+}
+
+test "the player is told who is stranded, and who tows them" {
+  var greenhouse =
+    without_beds([robot_with(1, column: 9), robot_with(80, generosity: 100), robot_with(80)])
+  var story = List<Text>()
+  for _ in 0..20 {
+    story.push("{wording.doing(greenhouse, 0)} / {wording.doing(greenhouse, 1)}")
+    greenhouse.tick()
+  }
+
+  story.dedup()
+  expect story == [
+    "heading home / resting",
+    "stranded! / resting",
+    "stranded! / off to tow Acorn",
+    "stranded! / towing Acorn",
+    "being towed / towing Acorn",
+    "waiting for its turn / waiting for its turn",
+    "charging / waiting for its turn",
+  ]
+  expect greenhouse.journal.news.map(item => wording.headline(item.event))
+    == ["Acorn ran flat and is stranded. More caution would help.", "Basil towed Acorn home."]
 }
 
 // Returns a greenhouse with three like robots, and a bed on every tile of these columns.

@@ -44,6 +44,16 @@ test "a refusal is explained until the cursor moves" {
   expect player.press("l").contains("9 min from the socket. Room for: lettuce (free), tomato (15)")
 }
 
+test "a refusal is forgotten once an order is carried out" {
+  var player = Player.new()
+  for _ in 0..2 * minutes_per_day { player.app.greenhouse.tick() }
+  (refused, allowed) = each(("x", "1"), ("11", "x"), ("x", "b"))
+  _ = player.press(refused)
+  expect player.app.refusal is not none
+  _ = player.press(allowed)
+  expect player.app.refusal is none
+}
+
 test "the cursor stops at the glass" {
   var player = Player.new()
   _ = player.press("lj".repeat(30))
