@@ -29,6 +29,12 @@ test "the same work ages a battery faster in deep cycles" {
   expect health_after_cycling(2, 52) < 85
 }
 
+test "health is rounded up, so a battery is as good as new until it has lost a whole point" {
+  one_point_down = new_capacity * 99 / 100
+  expect Battery.new(50, one_point_down + 1).health() == 100
+  expect Battery.new(50, one_point_down).health() == 99
+}
+
 test "a battery that lies flat wears out, but never to nothing" {
   var battery = Battery.new(0)
   for _ in 0..10_000 { battery = battery.drained(0) }

@@ -33,6 +33,27 @@ test "robots share out the chores, do them and come home" {
   expect scene.crew.robots.all(robot => robot.is_docked())
 }
 
+test "a robot picks the chore that's nearest to it, and not to the wall" {
+  robots = [robot_with(80, column: 9), robot_with(0), robot_with(0)]
+  var scene = Scene { crew: Crew.new(robots), garden: garden_with([2, 10]) }
+  scene.run(1)
+  expect scene.crew.robots[0].job()?.spot == tiles_out(10)
+}
+
+test "a robot that can't afford the best chore takes the next that it can" {
+  robots = [robot_with(20, column: 14), robot_with(80), robot_with(80)]
+  var scene = Scene { crew: Crew.new(robots), garden: garden_with([2, 23]) }
+  scene.run(1)
+  expect scene.crew.robots[0].job()?.spot == tiles_out(2)
+}
+
+test "a nearly charged robot tops up at once for a chore that it can't afford, and otherwise rests" {
+  is_work_waiting = each(true, false)
+  var scene = Scene { crew: Crew.new([robot_with(70, caution: 40); 3]) }
+  if is_work_waiting { scene.garden = garden_with([23]) }
+  expect scene.charging_minutes(0, 1).is_empty() != is_work_waiting
+}
+
 test "three empty robots at the socket charge one after another, each to its preferred level" {
   var scene = Scene { crew: Crew.new([robot_with(10); 3]) }, order = List<Int>(), peaks = [0; 3]
   for _ in 0..100 {

@@ -220,6 +220,8 @@ pub fn Greenhouse.buy_battery(edit self, id: RobotId) {
   claim if succeeds {
     @garden.coins == (old @garden).coins - battery_price
       and @crew.robots[id].battery.capacity == battery.new_capacity
+      and @crew.robots[id].temperament == (old @crew).robots[id].temperament
+      and @crew.robots[id].state == (old @crew).robots[id].state
   }
 
   claim @crew.has_only_changed(id, old @crew)

@@ -54,6 +54,18 @@ fn without_beds(robots: [Robot; robot_count]) -> Greenhouse {
   Greenhouse { ..Greenhouse.new(), crew: Crew.new(robots), garden: Garden.empty(0) }
 }
 
+test "waiting costs a quarter more from dusk" {
+  var greenhouse = Greenhouse { ..without_beds([robot_with(80); 3]), now: dusk - 1 }
+  var costs = List<Int>()
+  for _ in 0..2 {
+    before = greenhouse.crew.robots[0].battery.charge
+    greenhouse.tick()
+    costs.push(before - greenhouse.crew.robots[0].battery.charge)
+  }
+
+  expect costs[0] > 0 and costs[1] == costs[0] * 5 / 4
+}
+
 test "a robot at the wall only counts as queuing if it's low and it isn't its turn" {
   var greenhouse = without_beds([robot_with(10), robot_with(10), robot_with(80)])
   greenhouse.run(2)
