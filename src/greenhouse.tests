@@ -96,6 +96,14 @@ test "the player is told who is stranded, and who tows them" {
     == ["Acorn ran flat and is stranded. More caution would help.", "Basil towed Acorn home."]
 }
 
+test "a crop that rots is in the news, and counts as lost" {
+  // Flat robots this far out aren't home before the bed that starts ripe has rotted.
+  var greenhouse = Greenhouse { ..Greenhouse.new(), crew: Crew.new([robot_with(0, column: 23); 3]) }
+  greenhouse.run(240)
+  expect greenhouse.journal.news.last()?.event == :lost(:lettuce, :rotted)
+  expect greenhouse.journal.losses_in_last_day() == 1
+}
+
 // Returns a greenhouse with three like robots, and a bed on every tile of these columns.
 fn planted(
   crop: Crop,

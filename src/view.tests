@@ -69,7 +69,7 @@ test "the clock runs, speeds up and pauses" {
 
 test "the game waits while the terminal is too small" {
   var player = Player.new()
-  player.session.resize((79, 24))
+  player.session.resize(each((79, 24), (80, 23)))
   expect player.screen().contains("needs 80 columns")
   _ = player.watch(5)
   player.session.resize((120, 40))
@@ -128,6 +128,23 @@ test "the news and the score follow the game" {
   expect screen.contains("Last 24 h: {player.app.greenhouse.garden.coins - 30} coins, 0 crops lost")
 }
 
+test "a rank stays after the earnings that won it have dropped out" {
+  var player = Player.new()
+  edit greenhouse = player.app.greenhouse
+  for bed in 0..14 {
+    greenhouse.lay(Spot { column: 1 + bed / 7, row: bed % 7 }, :lettuce)
+  }
+
+  for _ in 0..2 * minutes_per_day { greenhouse.tick() }
+  won = rank.earned(greenhouse.journal.best_day)
+  expect won != :window_box
+
+  for spot in greenhouse.garden.beds.keys() { greenhouse.dig_up(spot) }
+  for _ in 0..minutes_per_day { greenhouse.tick() }
+  screen = player.screen()
+  expect screen.contains("Last 24 h: 0 coins") and screen.contains(won.title)
+}
+
 test "the help fits on the screen, and holds the clock and the keys" {
   var player = Player.new()
   screen = player.press("?2")
@@ -140,6 +157,7 @@ test "the help fits on the screen, and holds the clock and the keys" {
 test "quitting has to be confirmed" {
   var player = Player.new()
   expect player.press("q").contains("won't be saved")
+  expect player.watch(5).contains("Day 1 06:00")
   _ = player.press("ny")
   expect not player.session.has_quit()
   _ = player.press("qy")

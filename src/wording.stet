@@ -107,3 +107,8 @@ pub fn scoreboard(record: Journal) -> Text {
 
   "Last 24 h: {record.coins_in_last_day()} coins, {lost} lost · best {record.best_day} · {goal}"
 }
+
+test "the news of a trade says who gave way to whom" {
+  (asker, giver) = (0, 2)
+  expect headline(:traded(asker, giver)) == "Clover traded turns to let Acorn charge first."
+}
