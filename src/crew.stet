@@ -134,11 +134,8 @@ pub fn Crew.plan(edit self, garden: Garden, now: Int, edit events: List<Event>) 
   claim @has_unplugged_nobody(old self, now)
 
   for id in 0..robot_count {
-    invariant @has_covered_changes(old self, now)
     invariant @has_only_taken_jobs(old self)
-    invariant @has_unplugged_nobody(old self, now)
     invariant every other in 0..robot_count { @has_kept_turn(other, old self, now) }
-    invariant every other in 0..id { @has_planned(other, now) }
     invariant every other in 0..id { @has_put_tows_first(other, old self) }
     invariant every other in id..robot_count { @robots[other] == (old @robots)[other] }
     invariant every other in id..robot_count {
@@ -177,7 +174,18 @@ fn Crew.plan_for(edit self, id: RobotId, garden: Garden, now: Int, edit events: 
   taken = @robots.filter_map(other => other.job())
   jobs = if tows.is_empty() { chores.ranked(garden, @robots[id].spot, taken) } else { tows }
   for job in jobs {
+    // It's only offered a chore if there's nobody that it should tow.
+    prove job.work is :tow(_) or every friend in 0..robot_count {
+      not rescue.should_tow(old @robots, (old @robots)[id], friend)
+    }
+
     if @offer(id, job, now) { return }
+  }
+
+  // Nothing but its own turn has changed so far. Saying so keeps the proof of fairness quick.
+  prove @robots == old @robots
+  prove every other in 0..robot_count {
+    other == id or @schedule.turns[other] == (old @schedule).turns[other]
   }
 
   if booking.wants_charge(@robots[id], not jobs.is_empty()) { @hurry(id, now, edit events) }
@@ -193,6 +201,8 @@ fn Crew.needs_new_turn(self, id: RobotId, now: Int) -> Bool {
 fn Crew.offer(edit self, id: RobotId, job: Job, now: Int) -> Bool {
   proved require job == job.whole(), rescue.is_open(@robots, job)
   claim if result { @has_covered_changes(old self, now) } else { self == old self }
+  claim if result { @robots[id].state == :busy(job) }
+  claim @has_been_fair(id, old self, now)
 
   if @schedule.turns[id] is some(held) and @robots[id].offer(job, held, now) { return true }
 

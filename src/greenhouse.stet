@@ -32,6 +32,7 @@ pub type Greenhouse {
       @crew.schedule.turns[id] is some(turn) and @now + minutes_home(robot) <= turn.start
     }
   }
+  // Only a friend's tow ever keeps the gardener from a stranded robot.
   claim every id in 0..robot_count { rescue.is_on_time(@crew.robots, id) }
   // The player's orders can't go around the rules of `tick`. They take no time, book no turn, and
   // don't move a robot, charge it or give it a job. At most they call off its chore.
