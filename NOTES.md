@@ -13,8 +13,8 @@
 3. No two robots ever hold the same minute, however they book and trade.
 4. A trade never costs a robot its turn, or leaves the giver with a wait that it can't afford.
 5. Charging slows as a battery fills, and a deep drain shortens its life more than a shallow one.
-6. The game never gets stuck: a stranded robot always gets home, and there's always a bed that you
-   can afford.
+6. The game never gets stuck: a stranded robot always gets home within six hours, and there's always
+   a bed that you can afford.
 
 ## Other rules that a player would notice
 - Caution is a reserve of 0 to 40% of the battery. Preferred charge, from 50 to 100%, is where a
@@ -26,12 +26,12 @@
 - A robot only gives its turn to a friend that's at least 5 points emptier, and never once it has
   begun to charge.
 - A tow comes before any chore, and a robot will charge first to afford one. A stranded robot loses
-  its turn.
+  its turn. The gardener waits while a friend is on its way or towing.
 - Driving off a bed that was watered in the last two hours costs 2.5 times as much. From 21:00 to
   06:00 everything costs 25% more, and a battery wastes 1% for each 2% of health that it has lost.
 - Waiting at the wall uses charge too. A robot that goes flat there isn't stranded.
-- A battery's health stops falling at 30%. A new one is fitted wherever the robot is, and keeps the
-  old one's charge.
+- A battery's health is rounded up, and stops falling at 30%. A new one is fitted wherever the robot
+  is, and keeps the old one's charge.
 - Lettuce is free and grows anywhere but on the ramp. Tomatoes need to be 8 tiles from the wall, and
   melons 16.
 - A bed stops growing while it's dry or choked by weeds. Its crop is lost after four hours dry, or

@@ -32,31 +32,65 @@ Acorn starts out reckless, Basil hogs the socket for the last few percent, and C
 way. That does for ten beds, but a field of melons needs a better rhythm.
 
 ## What's proved
-These hold for every call that returns. That the program never panics or hangs is only tested.
+These hold for every minute of the simulation (`Greenhouse.tick`) and every order that the player can
+give it, as long as nothing panics.
+
+Jobs
 - A robot accepts a chore or a tow only if, by its estimate, it will be back for the turn that it
-  has booked, and its charge covers the work, the trip back, the wait and its reserve. A free robot
-  that's offered such a job does accept it.
-- In each minute at most one robot gains charge, and that robot holds the minute. Buying a battery
-  gains none.
+  has booked, and its charge covers all the work, the trip back, the wait and its reserve. A free
+  robot that's offered such a job does accept it.
+- No robot is ever out on a job that will make it late for its turn.
+- A robot takes no chore while a stranded friend has no help coming, if the tow is within its
+  generosity and fits between its reserve and its preferred charge.
+
+The socket
+- In each minute at most one robot gains charge. That robot holds the minute, and spends all of it
+  at the socket.
+- Once a robot has begun to charge, it goes on until its turn ends or it has its preferred charge.
+  With that charge, it takes no more and gives up the turn.
 - No two robots ever hold the same minute, after any booking or trade.
-- A trade leaves both robots with a turn and the third's untouched, and the giver's estimate covers
-  its longer wait.
+- Only a stranded robot loses its turn. A turn that's still to come is put off only if the robot's
+  estimate covers the longer wait.
+- A trade is for a friend that's at least 5 points emptier, and for a turn that hasn't begun. It
+  delays the giver by no more than its generosity, and leaves the third robot's turn alone.
+
+Never getting stuck
+- A stranded robot is home within six hours, whatever the player and its friends do. No two friends
+  ever go for it at once.
+- Lettuce can be laid on any empty tile but the ramp, even with no coins.
+- A minute of the simulation never hangs.
+
+Batteries
+- A robot that isn't charging or stranded pays for each minute, in charge and in wear. That's the
+  effort of its waiting, driving or work, with what NOTES.md adds for mud, cold and age.
 - A battery never holds more than its capacity. A minute at the socket never gives it more when
   it's fuller.
 - The same minute's work costs a battery more capacity if it ends below 20% than if it doesn't,
   until the battery is worn out.
 
+The player's orders
+- No order moves a robot, charges it, gives it a job or changes a turn. Digging up a bed calls off
+  just the chores at that bed.
+- A battery can be bought just when the old one's health is below 100% and there are coins for it.
+  It's always paid for. Like a dial, it changes only the robot that it's for.
+
 ## What's only tested
+- That the program never panics. Sums, indexes, the dials' ranges and that a chore's bed is still
+  there are checked at run time.
+- The keys, which give the orders, and the screen, the strip and the news, which show the results.
+- Which chores and turns the robots choose, that no two share a chore, and that they do trade or tow
+  when they may. The proofs would allow robots that never did any of those.
+- When a bed is muddy, and how a battery's percentage and health are worked out. The proofs take
+  these from the code, as they do the efforts in joules and the estimate that decides whether a tow
+  is within a robot's generosity.
 - That an estimate is exact on a dry floor, on a warm day, with a new battery, and how much
   charging slows.
-- Which chores and turns the robots choose, and when they agree to trade or tow.
-- That nobody is late for a turn or shares a job, and that a stranded robot gets home. Generated
-  games check these every minute.
 - That worn-out robots can earn their way back, and that the top rank can be won.
-- The crops, the score, the screen and the keys.
+- The crops and the score.
 
 ## Where things are in src/
 - `greenhouse` runs a minute of the simulation, over `crew`, `garden` (of `bed`s) and `journal`.
+  The main claims are on its type and on `tick`.
 - `robot` has the estimate, `battery` the charging and wear, and `schedule` the book of turns.
 - `booking`, `trade`, `rescue` and `chores` are the robots' choices, as pure functions.
 - `view` has the layout and the keys, which change an `app`. The `*_view` files draw its parts.
