@@ -1,3 +1,6 @@
+import ./floor { Spot }
+import ./temperament { Dial, Temperament }
+
 fn strip(greenhouse: Greenhouse) -> Text {
   var frame = Frame.new((80, height))
   draw(edit frame, greenhouse)
@@ -51,5 +54,78 @@ test "a turn of a few minutes is on the strip" {
     if turn.end() > greenhouse.now {
       expect not lane(greenhouse, 0)[now_column + 1..][..future_cells].all(mark => mark == ' ')
     }
+  }
+}
+
+// Returns the column that a minute belongs in. Each has five minutes, from a round one, except that
+// the two beside the line for now meet exactly at now.
+fn column_for(minute: Int, now: Int) -> Int {
+  cell = minute.floor_div(5) - now.ceil_div(5)
+  if minute < now { now_column + cell } else { now_column + 1 + max(cell, 0) }
+}
+
+// Whether just these minutes have a mark, in the half of a lane that starts at column `first`.
+fn shows_just(marks: List<Bool>, first: Int, minutes: [Int], now: Int) -> Bool {
+  columns = minutes.map(minute => column_for(minute, now))
+  List.filled_by(30, cell => first + cell).all(column => marks[column] == columns.has(column))
+}
+
+// Returns a new game, with each dial turned as near as it goes to these.
+fn game_with(dials: [Temperament; robot_count]) -> Greenhouse {
+  var greenhouse = Greenhouse.new()
+  for id, wanted in dials {
+    for dial in Dial.all {
+      now_at = greenhouse.crew.robots[id].temperament.level(dial)
+      greenhouse.turn_dial(id, dial, (wanted.level(dial) - now_at) / dial.step)
+    }
+  }
+
+  greenhouse
+}
+
+test "every minute that's booked is on the strip, and no minute looks booked twice" (
+  dials: [Temperament; robot_count],
+  minutes: u8,
+) {
+  var greenhouse = game_with(dials)
+  for _ in 0..minutes { greenhouse.tick() }
+
+  now = greenhouse.now
+  lanes = [0, 1, 2, 3].map(nth => lane(greenhouse, nth))
+  ahead = List.filled_by(160, minute => now + minute)
+  for id in 0..robot_count {
+    held = ahead.filter(minute => greenhouse.crew.schedule.holder(minute) == id)
+    expect shows_just(lanes[id].map(mark => mark != ' '), now_column + 1, held, now)
+  }
+
+  booked = ahead.filter(minute => greenhouse.crew.schedule.holder(minute) is not none)
+  expect shows_just(lanes[3].map(mark => mark != '·'), now_column + 1, booked, now)
+  for column in 0..80 { expect lanes.count(marks => marks[column] == '▒') <= 1 }
+}
+
+test "every minute that a robot charged or lay stranded is on the strip" (
+  dials: [Temperament; robot_count],
+  minutes: u8,
+) {
+  // This is enough work to strand a robot with little caution.
+  var greenhouse = game_with(dials)
+  for bed in 0..21 {
+    greenhouse.lay(Spot { column: 6 + bed / 7, row: bed % 7 }, :lettuce)
+  }
+
+  var charged = List<Int>(), stranded = List.filled(robot_count, List<Int>())
+  for _ in 0..8 * Int(minutes) {
+    (before, minute) = (greenhouse.crew.robots, greenhouse.now)
+    greenhouse.tick()
+    for id, robot in greenhouse.crew.robots {
+      if robot.battery.charge > before[id].battery.charge { charged.push(minute) }
+      if before[id].state is :stranded(_) { stranded[id].push(minute) }
+    }
+  }
+
+  now = greenhouse.now
+  expect shows_just(lane(greenhouse, 3).map(mark => mark != '·'), label_width, charged, now)
+  for id in 0..robot_count {
+    expect shows_just(lane(greenhouse, id).map(mark => mark == '×'), label_width, stranded[id], now)
   }
 }
