@@ -20,13 +20,14 @@ It needs a UTF-8 terminal of at least 80 by 24. A garden isn't saved.
 | Space, `f` | pause, change speed |
 | `?`, `q` | help, quit |
 
-The booking strip plots each robot's charge up to now, and its booked turn after that:
+The booking strip plots each robot's charge up to now, and its booked turn after that. A column
+is five minutes, and `░` is one that the robot has only part of:
 
      Turns ───────────┬11:00──────┬12:00─now───┬13:00──────┬14:00──────┬15:00───────
-     Acorn  ▅▅▅▅▅▅▅▅▅▅▄▄▃▃▃▃▂▃▄▅▅▅▄▄▄▄▃▃▃▃┃   ▒▒▒                         waits  13%
-     Basil  ▇▇▇▇▇▇▇▇▇▆▆▆▆▇▇▇▇▇▇▇▇▆▆▆▆▅▅▅▆▆┃▒▒▒                            waits   3%
-     Clover ▄▄▃▃▃▄▅▆▆▇▇▆▆▆▆▅▅▅▅▅▅▄▄▅▆▆▇▇▇▇┃             ▒▒▒▒▒▒▒           waits  22%
-     Socket A···CCCCCC·BBBBB·AA···CCCC·BBB┃BBBAAA·······CCCCCCC·········· busy   73%
+     Acorn  ▅▅▅▅▅▅▅▅▅▅▄▄▃▃▃▃▂▃▄▅▅▅▄▄▄▄▃▃▃▃┃  ░▒▒░                         waits  13%
+     Basil  ▇▇▇▇▇▇▇▇▇▆▆▆▆▇▇▇▇▇▇▇▇▆▆▆▆▅▅▅▆▆┃▒▒░                            waits   3%
+     Clover ▄▄▃▃▃▄▅▆▆▇▇▆▆▆▆▅▅▅▅▅▅▄▄▅▆▆▇▇▇▇┃            ░▒▒▒▒▒▒░           waits  22%
+     Socket A··CCCCCCCBBBBBBAAA··CCCCCBBBB┃BBBAAA······CCCCCCCC·········· busy   73%
 
 Acorn starts out reckless, Basil hogs the socket for the last few percent, and Clover seldom gives
 way. That does for ten beds, but a field of melons needs a better rhythm.

@@ -21,19 +21,26 @@ pub fn draw(edit frame: Frame, greenhouse: Greenhouse) {
   draw_ruler(edit frame, greenhouse.now)
   for id in 0..robot_count {
     frame.put(1, id + 1, wording.name(id), Style { color: palette.robot_color(id) })
-    draw_lane(edit frame, id + 1, greenhouse.now, minute => robot_cell(greenhouse, id, minute))
+    draw_lane(edit frame, id + 1, greenhouse.now, minutes => robot_cell(greenhouse, id, minutes))
     append_share(edit frame, "waits", greenhouse.journal.queuing_percent(id))
   }
 
   frame.put(1, height - 1, "Socket", palette.gold)
-  draw_lane(edit frame, height - 1, greenhouse.now, minute => socket_cell(greenhouse, minute))
+  draw_lane(edit frame, height - 1, greenhouse.now, minutes => socket_cell(greenhouse, minutes))
   append_share(edit frame, "busy ", greenhouse.journal.socket_percent())
 }
 
-// Returns the minute that a cell shows. Cell 0 is the first that isn't in the past. They're on
-// round minutes, so that the strip slides along without flickering.
+// Returns the minute that a cell is named for. Cell 0 is the first that isn't in the past. They're
+// on round minutes, so that the strip slides along without flickering.
 fn minute_of(cell: Int, now: Int) -> Int {
   now.round_up(minutes_per_cell) + cell * minutes_per_cell
+}
+
+// Returns all the minutes that a cell stands for. The past ends at now, where cell 0 takes over.
+fn minutes_of(cell: Int, now: Int) -> List<Int> {
+  start = if cell == 0 { now } else { minute_of(cell, now) }
+  end = if cell == -1 { now } else { minute_of(cell + 1, now) }
+  List.filled_by(end - start, offset => start + offset)
 }
 
 fn column_of(cell: Int) -> Int {
@@ -54,10 +61,10 @@ fn draw_ruler(edit frame: Frame, now: Int) {
   frame.put(now_column - 1, 0, "now", palette.strong)
 }
 
-fn draw_lane(edit frame: Frame, row: Int, now: Int, cell_at: fn(Int) -> Run) {
+fn draw_lane(edit frame: Frame, row: Int, now: Int, cell_for: fn([Int]) -> Run) {
   frame.put(now_column, row, "┃", palette.strong)
   for cell in -past_cells..future_cells {
-    run = cell_at(minute_of(cell, now))
+    run = cell_for(minutes_of(cell, now))
     frame.put(column_of(cell), row, run.text, run.style)
   }
 }
@@ -67,17 +74,20 @@ fn append_share(edit frame: Frame, label: Str, percent: Int) {
   frame.append("{percent}%".pad_start(5), palette.plain)
 }
 
-fn robot_cell(greenhouse: Greenhouse, id: RobotId, minute: Int) -> Run {
-  if minute >= greenhouse.now {
-    is_booked = greenhouse.crew.schedule.holder(minute) == id
+fn robot_cell(greenhouse: Greenhouse, id: RobotId, minutes: [Int]) -> Run {
+  if minutes[0] >= greenhouse.now {
+    // Two robots can share a cell, so the darker mark is only for one that has all of it.
+    held = minutes.count(minute => greenhouse.crew.schedule.holder(minute) == id)
     return Run {
-      text: if is_booked { "▒" } else { " " },
+      text: if held == minutes.size { "▒" } else if held > 0 { "░" } else { " " },
       style: Style { color: palette.robot_color(id) },
     }
   }
 
-  reading = greenhouse.journal.reading(id, greenhouse.now - minute) else return Run { text: " " }
-  charge_cell(id, reading)
+  readings = minutes.filter_map(minute => greenhouse.journal.reading(id, greenhouse.now - minute))
+  stranding = readings.first_where(reading => reading.activity is :stranded)
+  shown = (stranding else readings.first()) else return Run { text: " " }
+  charge_cell(id, shown)
 }
 
 fn charge_cell(id: RobotId, reading: Reading) -> Run {
@@ -90,13 +100,17 @@ fn charge_cell(id: RobotId, reading: Reading) -> Run {
   }
 }
 
-fn socket_cell(greenhouse: Greenhouse, minute: Int) -> Run {
-  user = if minute >= greenhouse.now {
+// Shows the first robot that has the socket in these minutes.
+fn socket_cell(greenhouse: Greenhouse, minutes: [Int]) -> Run {
+  users = minutes.filter_map(minute => socket_user(greenhouse, minute))
+  id = users.first() else return Run { text: "·", style: palette.muted }
+  Run { text: wording.initial(id), style: palette.robot_badge(id) }
+}
+
+fn socket_user(greenhouse: Greenhouse, minute: Int) -> RobotId? {
+  if minute >= greenhouse.now {
     greenhouse.crew.schedule.holder(minute)
   } else {
     greenhouse.journal.charging_robot(greenhouse.now - minute)
   }
-
-  id = user else return Run { text: "·", style: palette.muted }
-  Run { text: wording.initial(id), style: palette.robot_badge(id) }
 }

@@ -29,17 +29,17 @@ test "the socket's lane shows who really charged" {
       if robot.battery.charge > before[id].battery.charge { expected = wording.initial(id) }
     }
 
-    expect socket_cell(greenhouse, greenhouse.now - 1).text == expected
+    expect socket_cell(greenhouse, [greenhouse.now - 1]).text == expected
   }
 }
 
 test "the strip has charge to the left of now, and bookings to the right" {
   expect strip_after(400).lines() == [
     " Turns ───────────┬11:00──────┬12:00─now───┬13:00──────┬14:00──────┬15:00───────",
-    " Acorn  ▅▅▅▅▅▅▅▅▅▅▄▄▃▃▃▃▂▃▄▅▅▅▄▄▄▄▃▃▃▃┃   ▒▒▒                         waits  13%",
-    " Basil  ▇▇▇▇▇▇▇▇▇▆▆▆▆▇▇▇▇▇▇▇▇▆▆▆▆▅▅▅▆▆┃▒▒▒                            waits   3%",
-    " Clover ▄▄▃▃▃▄▅▆▆▇▇▆▆▆▆▅▅▅▅▅▅▄▄▅▆▆▇▇▇▇┃             ▒▒▒▒▒▒▒           waits  22%",
-    " Socket A···CCCCCC·BBBBB·AA···CCCC·BBB┃BBBAAA·······CCCCCCC·········· busy   73%",
+    " Acorn  ▅▅▅▅▅▅▅▅▅▅▄▄▃▃▃▃▂▃▄▅▅▅▄▄▄▄▃▃▃▃┃  ░▒▒░                         waits  13%",
+    " Basil  ▇▇▇▇▇▇▇▇▇▆▆▆▆▇▇▇▇▇▇▇▇▆▆▆▆▅▅▅▆▆┃▒▒░                            waits   3%",
+    " Clover ▄▄▃▃▃▄▅▆▆▇▇▆▆▆▆▅▅▅▅▅▅▄▄▅▆▆▇▇▇▇┃            ░▒▒▒▒▒▒░           waits  22%",
+    " Socket A··CCCCCCCBBBBBBAAA··CCCCCBBBB┃BBBAAA······CCCCCCCC·········· busy   73%",
   ]
 }
 
@@ -103,29 +103,51 @@ test "every minute that's booked is on the strip, and no minute looks booked twi
   for column in 0..80 { expect lanes.count(marks => marks[column] == '▒') <= 1 }
 }
 
-test "every minute that a robot charged or lay stranded is on the strip" (
-  dials: [Temperament; robot_count],
-  minutes: u8,
-) {
-  // This is enough work to strand a robot with little caution.
-  var greenhouse = game_with(dials)
+// Plays a busy garden, and compares the strip with what happened, after each rescue and at the end.
+// Returns how many rescues there were.
+fn check_past(dials: [Temperament; robot_count], minutes: Size) -> Int {
+  var greenhouse = game_with(dials), rescues = 0
   for bed in 0..21 {
     greenhouse.lay(Spot { column: 6 + bed / 7, row: bed % 7 }, :lettuce)
   }
 
   var charged = List<Int>(), stranded = List.filled(robot_count, List<Int>())
-  for _ in 0..8 * Int(minutes) {
+  for _ in 0..minutes {
     (before, minute) = (greenhouse.crew.robots, greenhouse.now)
     greenhouse.tick()
     for id, robot in greenhouse.crew.robots {
       if robot.battery.charge > before[id].battery.charge { charged.push(minute) }
       if before[id].state is :stranded(_) { stranded[id].push(minute) }
     }
+
+    if [0, 1, 2].any(
+      id => stranded[id].last() == minute and greenhouse.crew.robots[id].is_docked()
+    ) {
+      rescues += 1
+      expect_past(greenhouse, charged, stranded)
+    }
   }
 
+  expect_past(greenhouse, charged, stranded)
+  rescues
+}
+
+fn expect_past(greenhouse: Greenhouse, charged: [Int], stranded: [List<Int>]) {
   now = greenhouse.now
   expect shows_just(lane(greenhouse, 3).map(mark => mark != '·'), label_width, charged, now)
   for id in 0..robot_count {
     expect shows_just(lane(greenhouse, id).map(mark => mark == '×'), label_width, stranded[id], now)
   }
+}
+
+test "every minute that a robot charged or lay stranded is on the strip" (
+  dials: [Temperament; robot_count],
+  minutes: u8,
+) {
+  _ = check_past(dials, 8 * Int(minutes))
+}
+
+test "that holds for a reckless crew, which keeps getting stranded" {
+  reckless = Temperament { caution: 0, generosity: 100, preferred_charge: 70 }
+  expect check_past([reckless; 3], 3 * 24 * 60) >= 5
 }
