@@ -1,5 +1,5 @@
 import ./battery { Capacity, Percent }
-import ./fixtures { robot_with }
+import ./fixtures { garden_with, robot_with }
 import ./floor { Column }
 import ./wording
 
@@ -71,6 +71,15 @@ test "a robot at the wall only counts as queuing if it's low and it isn't its tu
   greenhouse.run(2)
   expect [0, 1, 2].map(id => greenhouse.journal.reading(id, 1)?.activity)
     == [:charging, :queuing, :resting]
+}
+
+test "a robot that needs a little more charge for a chore is shown as waiting for the socket" {
+  // The chore takes 31% on top of the second robot's reserve, and the first has the socket.
+  robots = [robot_with(10), robot_with(70, caution: 40), robot_with(10)]
+  var greenhouse = Greenhouse { ..without_beds(robots), garden: garden_with([20]) }
+  greenhouse.run(20)
+  expect wording.doing(greenhouse, 1) == "waiting for its turn"
+  expect greenhouse.journal.queuing_percent(1) == 100
 }
 
 test "the player is told who is stranded, and who tows them" {
