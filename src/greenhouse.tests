@@ -1,6 +1,7 @@
 import ./battery { Capacity, Percent }
 import ./fixtures { garden_with, robot_with }
 import ./floor { Column }
+import ./temperament { Caution, PreferredCharge }
 import ./wording
 
 fn Greenhouse.run(edit self, minutes: Size) {
@@ -80,6 +81,34 @@ test "a robot that needs a little more charge for a chore is shown as waiting fo
   greenhouse.run(20)
   expect wording.doing(greenhouse, 1) == "waiting for its turn"
   expect greenhouse.journal.queuing_percent(1) == 100
+}
+
+// Lets a minute pass with the robot at the wall, first with the socket to itself, and then behind a
+// friend that's flat. If it stays there both times, it's waiting just if it lost a charge by that.
+fn expect_waits_are_counted(robot: Robot, columns: [Column]) {
+  flat = robot_with(0)
+  beds = garden_with(Set.of(columns).keys().filter(column => column > 0))
+  var first = Greenhouse { ..without_beds([robot, flat, flat]), garden: beds }
+  var second = Greenhouse { ..without_beds([flat, robot, flat]), garden: beds }
+  first.tick()
+  second.tick()
+  if not (first.crew.robots[0].is_docked() and second.crew.robots[1].is_docked()) { return }
+
+  would_charge = first.crew.robots[0].battery.charge > robot.battery.charge
+  expect second.journal.reading(1, 1)?.activity == if would_charge { :queuing } else { :resting }
+}
+
+test "a robot counts as waiting just when it would be charging if the socket were free" (
+  caution: Caution,
+  preferred_charge: PreferredCharge,
+  capacity: Capacity,
+  columns: List<Column>,
+) {
+  // With any generosity, it would give the free socket away.
+  temperament = Temperament { caution, generosity: 0, preferred_charge }
+  for percent in 0..=100 {
+    expect_waits_are_counted(Robot.new(temperament, Battery.new(percent, capacity)), columns)
+  }
 }
 
 test "the player is told who is stranded, and who tows them" {
