@@ -19,13 +19,17 @@ fn soonest_turn(schedule: Schedule, id: RobotId, earliest: Int, wanted: Length) 
   schedule.opening(id, earliest, wanted.ceil_div(2), wanted)
 }
 
+// Returns how long the robot expects to be able to work. That may be negative.
+pub fn minutes_to_reserve(robot: Robot) -> Int {
+  (robot.battery.charge - robot.reserve()) / typical_effort
+}
+
 // Returns a turn for when the robot expects to have worked its way down to its reserve.
 pub fn next_turn(schedule: Schedule, id: RobotId, robot: Robot, now: Int) -> Turn {
   claim schedule.is_free_for(id, result)
   claim if has_preferred_charge(robot) { result.start > now }
 
-  shift = (robot.battery.charge - robot.reserve()) / typical_effort
-  earliest = now + max(shift, robot.trip(none).minutes)
+  earliest = now + max(minutes_to_reserve(robot), robot.trip(none).minutes)
   soonest_turn(schedule, id, earliest, length_from(robot, robot.reserve()))
 }
 

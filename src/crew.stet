@@ -26,6 +26,12 @@ pub fn Crew.is_charging(self, id: RobotId, now: Int) -> Bool {
   @robots[id].is_docked() and @schedule.holder(now) == id
 }
 
+// Whether a robot that has stayed at the wall would plug in now, if the socket were free.
+pub fn Crew.wants_socket(self, id: RobotId, garden: Garden) -> Bool {
+  is_work_waiting = not @jobs_for(id, garden).is_empty()
+  booking.wants_charge(@robots[id], is_work_waiting) or booking.minutes_to_reserve(@robots[id]) <= 0
+}
+
 pub spec fn Crew.has_only_changed(self, id: RobotId, before: Crew) -> Bool {
   every other in 0..robot_count { other == id or @robots[other] == before.robots[other] }
 }
@@ -169,10 +175,7 @@ fn Crew.plan_for(edit self, id: RobotId, garden: Garden, now: Int, edit events: 
 
   if @is_charging(id, now) { return }
 
-  // A robot that would tow a friend, but can't afford to yet, charges before it does any chores.
-  tows = rescue.tows_for(@robots, @robots[id])
-  taken = @robots.filter_map(other => other.job())
-  jobs = if tows.is_empty() { chores.ranked(garden, @robots[id].spot, taken) } else { tows }
+  jobs = @jobs_for(id, garden)
   for job in jobs {
     // It's only offered a chore if there's nobody that it should tow.
     prove job.work is :tow(_) or every friend in 0..robot_count {
@@ -189,6 +192,14 @@ fn Crew.plan_for(edit self, id: RobotId, garden: Garden, now: Int, edit events: 
   }
 
   if booking.wants_charge(@robots[id], not jobs.is_empty()) { @hurry(id, now, edit events) }
+}
+
+// Returns the jobs that a free robot would like, with the best first. One that would tow a friend,
+// but can't afford to yet, charges before it does any chores.
+fn Crew.jobs_for(self, id: RobotId, garden: Garden) -> List<Job> {
+  tows = rescue.tows_for(@robots, @robots[id])
+  taken = @robots.filter_map(other => other.job())
+  if tows.is_empty() { chores.ranked(garden, @robots[id].spot, taken) } else { tows }
 }
 
 // A robot that has its preferred charge gives up the rest of its turn.

@@ -1,7 +1,6 @@
 // The whole simulation, which advances a minute at a time. Nothing in it is random.
 import ./battery { Battery }
 import ./bed { Crop }
-import ./booking
 import ./crew { Crew }
 import ./event { Event }
 import ./floor { Spot }
@@ -179,7 +178,7 @@ pub fn Greenhouse.activity(self, id: RobotId) -> Activity {
   if robot.state is :stranded(_) { return :stranded }
   if not robot.is_docked() { return :working }
   if @crew.is_charging(id, @now) { return :charging }
-  if booking.wants_charge(robot, is_work_waiting: false) { :queuing } else { :resting }
+  if @crew.wants_socket(id, @garden) { :queuing } else { :resting }
 }
 
 pub fn Greenhouse.lay(edit self, spot: Spot, crop: Crop) {

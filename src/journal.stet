@@ -5,7 +5,7 @@ import ./schedule { RobotId, robot_count }
 pub const minutes_per_day = 24 * 60
 const news_kept = 20
 
-// A robot at the socket is `queuing` if it's low and it isn't its turn.
+// A robot at the socket is `queuing` if it wants to charge and it isn't its turn.
 pub type Activity = working | charging | queuing | resting | stranded
 
 pub data Reading { activity: Activity, percent: Int }
