@@ -102,6 +102,14 @@ test "b asks for a new battery" {
   expect player.press("b").contains("as good as new")
 }
 
+test "a worn battery isn't called as good as new" {
+  var player = Player.new()
+  _ = player.press("bff")
+  screen = player.watch(90)
+  expect player.app.greenhouse.crew.robots[0].battery.health() < 100
+  expect not screen.contains("as good as new")
+}
+
 test "b buys a battery for the selected robot, and no other" {
   selected = each(0..3)
   var player = Player.new()
