@@ -54,6 +54,27 @@ test "a refusal is forgotten once an order is carried out" {
   expect player.app.refusal is none
 }
 
+test "a refusal is only shown while the same order would be refused for the same reason" {
+  set_time_limit(120s)
+
+  // The cursor is on an empty tile, a bed, the ramp or in full sun. After a day, only Acorn's
+  // battery is worn.
+  var player = Player.new()
+  for _ in 0..each(0, minutes_per_day) { player.app.greenhouse.tick() }
+  _ = player.press(each("", "1", "hhhhhhhh", "llllllll"))
+  order = each("1", "2", "3", "x", "b")
+  _ = player.press(each("", "\t") + order)
+
+  match each("wait", "\t", "\t\t", "j") {
+    "wait" => for _ in 0..minutes_per_day { player.app.beat() }
+    keys => _ = player.press(keys)
+  }
+
+  shown = player.app.refusal
+  _ = player.press(order)
+  expect shown is none or player.app.refusal == shown
+}
+
 test "the cursor stops at the glass" {
   var player = Player.new()
   _ = player.press("lj".repeat(30))
