@@ -21,7 +21,7 @@ pub data App {
   speed: Speed = :normal,
   is_paused: Bool = false,
   dialog: Dialog? = none,
-  // Why the player's last order wasn't carried out.
+  // Why the player's last order wasn't carried out, for as long as that reason holds.
   refusal: Refusal? = none,
 }
 
@@ -31,6 +31,16 @@ pub fn App.is_running(self) -> Bool { not @is_paused and @dialog is none }
 
 pub fn App.beat(edit self) {
   for _ in 0..@speed.minutes_per_beat { @greenhouse.tick() }
+  if @refusal is some(reason) and @has_lapsed(reason) { @refusal = none }
+}
+
+// Whether time has done away with the reason for a refusal.
+fn App.has_lapsed(self, reason: Refusal) -> Bool {
+  match reason {
+    :battery_is_new => @greenhouse.crew.robots[@selected].battery.health() < 100
+    :costs(price) => @greenhouse.garden.coins >= price
+    :blocks_socket | :occupied | :too_shady(_) | :no_bed => false
+  }
 }
 
 pub fn App.change_speed(edit self) { @speed = Speed.all[(Int(@speed) + 1) % Speed.all.size] }
@@ -50,7 +60,10 @@ pub fn App.dig_up(edit self) {
   @greenhouse.dig_up(@cursor) catch reason { @refusal = reason }
 }
 
-pub fn App.select_next_robot(edit self) { @selected = (@selected + 1) % robot_count }
+pub fn App.select_next_robot(edit self) {
+  @refusal = none
+  @selected = (@selected + 1) % robot_count
+}
 
 pub fn App.turn_dial(edit self, dial: Dial, steps: Int) {
   @greenhouse.turn_dial(@selected, dial, steps)

@@ -44,6 +44,13 @@ test "a refusal is explained until the cursor moves" {
   expect player.press("l").contains("9 min from the socket. Room for: lettuce (free), tomato (15)")
 }
 
+test "a refusal stays while the clock runs and its reason holds" {
+  var player = Player.new()
+  _ = player.press(each("3", "x", "b", "11", "hhhhhhhh1", "llllllll3"))
+  _ = player.watch(5)
+  expect player.app.refusal is not none
+}
+
 test "a refusal is forgotten once an order is carried out" {
   var player = Player.new()
   for _ in 0..2 * minutes_per_day { player.app.greenhouse.tick() }
