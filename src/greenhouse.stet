@@ -186,6 +186,7 @@ pub fn Greenhouse.lay(edit self, spot: Spot, crop: Crop) {
     succeeds
   }
 
+  claim if succeeds { @garden.beds.get(spot)?.crop == crop }
   claim @crew == old @crew
 
   @garden.lay(spot, crop)
@@ -209,6 +210,7 @@ pub fn Greenhouse.dig_up(edit self, spot: Spot) {
 pub fn Greenhouse.turn_dial(edit self, id: RobotId, dial: Dial, steps: Int) {
   claim @crew.has_only_changed(id, old @crew)
   claim @crew.robots[id].battery == (old @crew).robots[id].battery
+  claim identical(@garden, old @garden)
 
   @crew.turn_dial(id, dial, steps)
 }
@@ -225,6 +227,7 @@ pub fn Greenhouse.buy_battery(edit self, id: RobotId) {
   }
 
   claim @crew.has_only_changed(id, old @crew)
+  claim identical(@garden.beds, (old @garden).beds)
 
   if @crew.robots[id].battery.health() == 100 { fail Refusal.battery_is_new }
   @garden.spend(battery_price)
