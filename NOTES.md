@@ -5,6 +5,13 @@
   dry floor, a warm day and a new battery. Caution is the reserve that has to cover the difference.
 - What if no friend can tow a stranded robot? Here the gardener wheels it home after four hours.
 - Should a garden outlast the program? The spec doesn't ask for that, so nothing is saved.
+- Does any turn count as "its turn", however short? Here it does, and a turn isn't lengthened when a
+  robot takes a chore. So now and then one comes home nearly flat to a turn of two minutes, and
+  queues again. It could refuse a chore unless the turn is half of what it will need.
+- Should the player be told when no robot can afford a chore even at its preferred charge? Here the
+  robots just rest while the bed dies, as they do with 40% caution and a preferred charge of 50%.
+- Should keys work while the terminal is too small? Here they do, as in a pause, so `x` digs up a bed
+  that the player can't see. They could be ignored, apart from quitting.
 
 ## Rules that must always hold
 1. A robot accepts a chore only if its estimate covers the work, the trip back and the wait for its
@@ -22,7 +29,8 @@
 - Generosity, from 0 to 100, is both the minutes that a robot will put its turn off in one trade and
   the percentage of its battery that it will spend on a tow.
 - A robot holds one turn at a time, booked for when it expects to run low. It moves the turn into
-  free minutes as its plans change, and will settle for half the length that it wants.
+  free minutes as its plans change. It will settle for a gap of half the length that it wants, but
+  keeps a shorter turn that it already holds sooner than wait longer.
 - A robot only gives its turn to a friend that's at least 5 points emptier, and never once it has
   begun to charge.
 - A tow comes before any chore, and a robot will charge first to afford one. A stranded robot loses
@@ -39,4 +47,9 @@
 - Robots drive over beds and past each other, a tile a minute.
 - A rank is earned by the best 24 hours so far, and is never lost. The game has no end, and nothing
   in it is random.
+- A robot at the wall is "waiting" if it would plug in were the socket free, and otherwise "resting".
+- The strip reaches two and a half hours each way. Where two robots share a column, the socket's lane
+  names the first.
+- A refusal is shown until the cursor or the selection moves, a bed or a battery is ordered, or its
+  reason has gone.
 - The clock stops while a dialog is open or the terminal is too small.

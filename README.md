@@ -62,12 +62,12 @@ Never getting stuck
 - A minute of the simulation never hangs.
 
 Batteries
-- A robot that isn't charging or stranded pays for each minute, in charge and in wear. That's the
-  effort of its waiting, driving or work, with what NOTES.md adds for mud, cold and age.
+- A robot that isn't charging or stranded pays for each minute from its battery. That's the effort
+  of its waiting, driving or work, with what NOTES.md adds for mud, cold and age.
 - A battery never holds more than its capacity. A minute at the socket never gives it more when
   it's fuller.
 - The same minute's work costs a battery more capacity if it ends below 20% than if it doesn't,
-  until the battery is worn out.
+  as long as the battery has the charge for it and isn't worn out.
 
 The player's orders
 - No order moves a robot, charges it, gives it a job or changes a turn. Digging up a bed calls off
@@ -81,11 +81,13 @@ The player's orders
 - The keys, which give the orders, and the screen, the strip and the news, which show the results.
 - Which chores and turns the robots choose, that no two share a chore, and that they do trade or tow
   when they may. The proofs would allow robots that never did any of those.
+- How long a turn is. The proofs would allow every turn to be one minute, and a few really are too
+  short to be of much use (see NOTES.md).
 - When a bed is muddy, and how a battery's percentage and health are worked out. The proofs take
   these from the code, as they do the efforts in joules and the estimate that decides whether a tow
   is within a robot's generosity.
-- That an estimate is exact on a dry floor, on a warm day, with a new battery, and how much
-  charging slows.
+- That an estimate is exact on a dry floor, on a warm day, with a new battery, how much charging
+  slows, and how fast a battery wears.
 - That worn-out robots can earn their way back, and that the top rank can be won.
 - The crops and the score.
 
