@@ -30,7 +30,7 @@
   the percentage of its battery that it will spend on a tow.
 - A robot holds one turn at a time, booked for when it expects to run low. It moves the turn into
   free minutes as its plans change. It will settle for a gap of half the length that it wants, but
-  keeps a shorter turn that it already holds sooner than wait longer.
+  keeps a shorter turn that it already holds rather than wait longer.
 - A robot only gives its turn to a friend that's at least 5 points emptier, and never once it has
   begun to charge.
 - A tow comes before any chore, and a robot will charge first to afford one. A stranded robot loses
