@@ -19,6 +19,12 @@ fn Player.press(edit self, keys: Str) -> Text {
   @screen()
 }
 
+// Returns the screen once the terminal has this many columns and rows.
+fn Player.resize(edit self, size: (Int, Int)) -> Text {
+  @session.resize(size)
+  @screen()
+}
+
 // Returns the screen after this many beats.
 fn Player.watch(edit self, beats: Size) -> Text {
   for _ in 0..beats {
@@ -102,6 +108,17 @@ test "the game waits while the terminal is too small" {
   _ = player.watch(5)
   player.session.resize((120, 40))
   expect player.screen().contains("Day 1 06:00")
+}
+
+test "a tomato can't be dug up while the terminal is too small to show it" {
+  var player = Player.new()
+  before = player.press(" lkk")
+  expect ["PAUSED", "A tomato bed", "30 coins"].all(words => before.contains(words))
+
+  _ = player.resize(each((79, 24), (80, 23)))
+  _ = player.press("x\tCj1bf ?")
+  expect player.resize((80, 24)) == before
+  expect player.press("x").contains("45 coins")
 }
 
 test "any keys can be pressed on a screen of any size" (columns: u8, rows: u8, choices: List<u8>) {
