@@ -1,4 +1,5 @@
 // A Session runs the view with no terminal.
+import ./app { Dialog }
 import ./floor { Spot }
 
 type Player { app: App, session: ui.Session }
@@ -118,6 +119,57 @@ test "a tomato can't be dug up while the terminal is too small to show it" {
   _ = player.resize(each((79, 24), (80, 23)))
   _ = player.press("x\tCj1bf ?")
   expect player.resize((80, 24)) == before
+  expect player.press("x").contains("45 coins")
+}
+
+// Every key that types an ASCII character, and the common ones that don't.
+fn keyboard() -> List<tui.Key> {
+  others: List<tui.Key> = [:tab, :enter, :backspace, :delete, :escape, :up, :down, :left, :right]
+  List.filled_by(95, index => tui.Key.char(Char(u8(32 + index)))) + others
+}
+
+data SmallTerminal { columns: u8, rows: u8 } where columns < 80 or rows < 24
+
+test "on any terminal that's too small, a key can only ask to quit or answer a dialog" (
+  small: SmallTerminal,
+  is_paused: Bool,
+  is_on_bed: Bool,
+  dialog: Dialog?,
+) {
+  set_time_limit(120s)
+  var player = Player.new()
+  cursor = Spot { column: 9, row: if is_on_bed { 1 } else { 2 } }
+  before = App { ..player.app, cursor, is_paused, dialog }
+  player.session.resize((Int(small.columns), Int(small.rows)))
+  for key in keyboard().filter(key => (dialog, key) != (:quit, :char('y'))) {
+    player.app = before
+    player.session.send_event(:key(key, :plain))
+    _ = player.screen()
+    expect player.app == App { ..before, dialog: dialog_after(dialog, key) }
+    expect not player.session.has_quit()
+  }
+
+  player.app = before
+  _ = player.press("y")
+  expect player.session.has_quit() == (dialog == :quit)
+}
+
+fn dialog_after(dialog: Dialog?, key: tui.Key) -> Dialog? {
+  match (dialog, key) {
+    (none, :char('q')) => :quit
+    (some(:quit), :char('n') | :escape) => none
+    (some(:help), :char('?') | :char('q') | :escape) => none
+    else => dialog
+  }
+}
+
+test "a key that comes straight after a resize goes by the new size" {
+  var player = Player.new()
+  _ = player.press(" lkk")
+  player.session.resize((60, 20))
+  _ = player.press("x")
+  expect player.app.greenhouse.garden.coins == 30
+  player.session.resize(each((80, 24), (200, 60)))
   expect player.press("x").contains("45 coins")
 }
 
