@@ -10,8 +10,8 @@
   queues again. It could refuse a chore unless the turn is half of what it will need.
 - Should the player be told when no robot can afford a chore even at its preferred charge? Here the
   robots just rest while the bed dies, as they do with 40% caution and a preferred charge of 50%.
-- Should keys work while the terminal is too small? Here they do, as in a pause, so `x` digs up a bed
-  that the player can't see. They could be ignored, apart from quitting.
+- Should Ctrl-Z and Ctrl-L be ignored too while the terminal is too small? Here they still suspend and
+  redraw, since they belong to the terminal and change nothing in the game.
 
 ## Rules that must always hold
 1. A robot accepts a chore only if its estimate covers the work, the trip back and the wait for its
@@ -22,6 +22,7 @@
 5. Charging slows as a battery fills, and a deep drain shortens its life more than a shallow one.
 6. The game never gets stuck: a stranded robot always gets home within six hours, and there's always
    a bed that you can afford.
+7. No key changes the game while the terminal is too small to show it.
 
 ## Other rules that a player would notice
 - Caution is a reserve of 0 to 40% of the battery. Preferred charge, from 50 to 100%, is where a
@@ -53,3 +54,5 @@
 - A refusal is shown until the cursor or the selection moves, a bed or a battery is ordered, or its
   reason has gone.
 - The clock stops while a dialog is open or the terminal is too small.
+- While the terminal is too small, keys are ignored and not kept for later. The exceptions are `q`,
+  Ctrl-C and the keys that answer or close an open dialog.

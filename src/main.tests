@@ -19,8 +19,18 @@ test "q and y quit, and the terminal is put back" {
   expect Stdout.out.contains("tomato bed")
 }
 
+test "on a terminal that's too small, q still asks, n stays and y leaves" {
+  run_as_written()
+  (Terminal.columns, Terminal.rows) = (60, 20)
+  started = Clock.monotonic()
+  for second, key in ["q", "n", "y", "q", "y"] { Stdin.after(1s * (second + 1), key) }
+  expect main() == 0 and Clock.monotonic() - started >= 5s
+  expect Stdout.out.contains("Leave the greenhouse?")
+}
+
 test "Ctrl-C isn't a success" {
   run_as_written()
+  Terminal.columns = each(80, 60)
   Stdin.after(1s, "\x03")
   expect main() == 130
 }

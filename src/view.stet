@@ -23,16 +23,10 @@ pub fn show(edit app: App) {
         "The greenhouse needs {floor_view.width} columns and {min_rows} rows. It's paused until it has them."
       )
     } else {
-      if app.is_running() and ui.every("beat", beat) { app.beat() }
-      ui.column(width: :fixed(floor_view.width), height: :fill, () => game(app))
+      play(edit app)
     }
   })
 
-  garden_keys(edit app)
-  robot_keys(edit app)
-  if ui.is_pressed(:char(' ')) { app.is_paused = not app.is_paused }
-  if ui.is_pressed(:char('f')) { app.change_speed() }
-  if ui.is_pressed(:char('?')) { app.dialog = :help }
   if ui.is_pressed(:char('q')) { app.dialog = :quit }
 
   match app.dialog {
@@ -40,6 +34,18 @@ pub fn show(edit app: App) {
     some(:quit) => quit_dialog(edit app)
     none => {}
   }
+}
+
+// Whatever changes the game belongs in here, so that it only happens while the game is drawn.
+fn play(edit app: App) {
+  if app.is_running() and ui.every("beat", beat) { app.beat() }
+  ui.column(width: :fixed(floor_view.width), height: :fill, () => game(app))
+
+  garden_keys(edit app)
+  robot_keys(edit app)
+  if ui.is_pressed(:char(' ')) { app.is_paused = not app.is_paused }
+  if ui.is_pressed(:char('f')) { app.change_speed() }
+  if ui.is_pressed(:char('?')) { app.dialog = :help }
 }
 
 fn game(app: App) {
