@@ -1,15 +1,6 @@
 # Notes
 
 ## Open questions about the spec
-- If robots only accept what they can afford, how is one ever stranded? Here an estimate assumes a
-  dry floor, a warm day and a new battery. Caution is the reserve that has to cover the difference.
-- What if no friend can tow a stranded robot? Here the gardener wheels it home after four hours.
-- Should a garden outlast the program? The spec doesn't ask for that, so nothing is saved.
-- Does any turn count as "its turn", however short? Here it does, and a turn isn't lengthened when a
-  robot takes a chore. So now and then one comes home nearly flat to a turn of two minutes, and
-  queues again. It could refuse a chore unless the turn is half of what it will need.
-- Should the player be told when no robot can afford a chore even at its preferred charge? Here the
-  robots just rest while the bed dies, as they do with 40% caution and a preferred charge of 50%.
 - Should Ctrl-Z and Ctrl-L be ignored too while the terminal is too small? Here they still suspend and
   redraw, since they belong to the terminal and change nothing in the game.
 
@@ -23,8 +14,12 @@
 6. The game never gets stuck: a stranded robot always gets home within six hours, and there's always
    a bed that you can afford.
 7. No key changes the game while the terminal is too small to show it.
+8. The warning is there just when a bed is too far, and its count is right.
+9. Nothing on the screen is cut off at 80 by 24.
 
 ## Other rules that a player would notice
+- An estimate assumes a dry floor, a warm day and a new battery. Caution has to cover the difference,
+  or the robot is stranded. If no friend tows it, the gardener wheels it home after four hours.
 - Caution is a reserve of 0 to 40% of the battery. Preferred charge, from 50 to 100%, is where a
   robot unplugs and gives up the rest of its turn.
 - Generosity, from 0 to 100, is both the minutes that a robot will put its turn off in one trade and
@@ -32,6 +27,8 @@
 - A robot holds one turn at a time, booked for when it expects to run low. It moves the turn into
   free minutes as its plans change. It will settle for a gap of half the length that it wants, but
   keeps a shorter turn that it already holds rather than wait longer.
+- Any turn counts as a robot's turn, however short, and it isn't lengthened when the robot takes a
+  chore. So now and then one comes home nearly flat to a turn of two minutes, and queues again.
 - A robot only gives its turn to a friend that's at least 5 points emptier, and never once it has
   begun to charge.
 - A tow comes before any chore, and a robot will charge first to afford one. A stranded robot loses
@@ -46,6 +43,14 @@
 - A bed stops growing while it's dry or choked by weeds. Its crop is lost after four hours dry, or
   four hours ripe, and it starts again from seed, as it does after a harvest.
 - Robots drive over beds and past each other, a tile a minute.
+- A robot can tend a tile if its estimate for each of the three chores, from the socket and back with
+  no wait, is at most its preferred charge less its reserve. That goes by its battery's present
+  capacity, and not by where it is, what it's doing or the charge that it holds.
+- A tile is too far if no robot can tend it. The line about the tile under the cursor says so, except
+  on the ramp.
+- While any bed is too far, a warning takes a row from the news, and says how many are and what would
+  help. It follows the dials, batteries and beds at once, paused or not.
+- Each item of news has its day and time.
 - A rank is earned by the best 24 hours so far, and is never lost. The game has no end, and nothing
   in it is random.
 - A robot at the wall is "waiting" if it would plug in were the socket free, and otherwise "resting".
