@@ -100,8 +100,7 @@ pub fn is_help_coming(robots: [Robot; robot_count], friend: RobotId) -> Bool {
 
 // However generous it is, a robot doesn't hold out for a tow that its usual charge can't cover.
 fn tow_budget(helper: Robot) -> Int {
-  usable = helper.battery.share(helper.temperament.preferred_charge) - helper.reserve()
-  min(helper.battery.share(helper.temperament.generosity), usable)
+  min(helper.battery.share(helper.temperament.generosity), helper.usable_charge())
 }
 
 // Whether the friend is stranded with no help coming, and the tow is within both the helper's

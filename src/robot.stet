@@ -67,6 +67,11 @@ pub spec fn is_at_socket(robot: Robot) -> Bool { robot.spot == socket and robot.
 
 pub fn Robot.reserve(self) -> Size { @battery.share(@temperament.caution) }
 
+// Returns the joules that it can spare when it has just its preferred charge.
+pub fn Robot.usable_charge(self) -> Int {
+  @battery.share(@temperament.preferred_charge) - @reserve()
+}
+
 pub spec fn has_preferred_charge(robot: Robot) -> Bool {
   robot.battery.charge >= robot.battery.capacity * robot.temperament.preferred_charge / 100
 }
