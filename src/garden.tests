@@ -1,6 +1,8 @@
 const shade = Spot { column: 7, row: 0 }
 const sun = Spot { column: 16, row: 6 }
 
+pub fn with_coins(garden: Garden, coins: Size) -> Garden { Garden { ..garden, coins } }
+
 test "a bed costs its price, which digging it up refunds" {
   var garden = Garden.empty(50)
   garden.lay(sun, :melon)

@@ -1,11 +1,23 @@
+import arrays
 import ./battery { Capacity, Percent }
 import ./fixtures { garden_with, robot_with }
 import ./floor { Column }
+import ./garden { with_coins }
 import ./temperament { Caution, PreferredCharge }
 import ./wording
 
 fn Greenhouse.run(edit self, minutes: Size) {
   for _ in 0..minutes { @tick() }
+}
+
+// Returns a new game, but with batteries that are worn out, and just the coins to replace one.
+pub fn worn_out_greenhouse() -> Greenhouse {
+  start = Greenhouse.new()
+  robots = arrays.map(
+    start.crew.robots,
+    robot => Robot.new(robot.temperament, Battery.new(10, battery.worn_out_capacity)),
+  )
+  Greenhouse { ..start, crew: Crew.new(robots), garden: with_coins(start.garden, battery_price) }
 }
 
 test "the robots keep the starting garden alive on their own" {

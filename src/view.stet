@@ -57,7 +57,7 @@ fn game(app: App) {
   if app.refusal is some(reason) {
     ui.label(wording.excuse(reason), style: palette.alarm)
   } else {
-    ui.label(wording.tile(app.greenhouse.garden, app.cursor))
+    ui.label(wording.tile(app.greenhouse, app.cursor))
   }
 
   ui.canvas(

@@ -1,6 +1,8 @@
 // A Session runs the view with no terminal.
 import ./app { Dialog }
-import ./floor { Spot }
+import ./fixtures { tiles_out }
+import ./floor { Column, Spot }
+import ./greenhouse { worn_out_greenhouse }
 
 type Player { app: App, session: ui.Session }
 
@@ -248,6 +250,53 @@ test "a rank stays after the earnings that won it have dropped out" {
   for _ in 0..minutes_per_day { greenhouse.tick() }
   screen = player.screen()
   expect screen.contains("Last 24 h: 0 coins") and screen.contains(won.title)
+}
+
+// These keys give a robot 40% caution and 50% preferred charge, and then select the next.
+const make_timid = "CCCCCCCCpppppppppp\t"
+
+// Moves the cursor, and returns the line about the tile that's under it.
+fn Player.point_at(edit self, spot: Spot) -> Text {
+  @app.cursor = spot
+  @screen().lines()[1 + floor_view.height]
+}
+
+fn Player.is_told_too_far(edit self, minutes: Column) -> Bool {
+  @point_at(tiles_out(minutes)).contains("too far")
+}
+
+test "every empty tile's line gives its distance, its crops and whether it's too far" {
+  (timid_robots, farthest) = each((0, 26), (2, 26), (3, 1))
+  var player = Player.new()
+  _ = player.press(make_timid.repeat(timid_robots))
+  for column in 0..floor.columns {
+    for row in 0..floor.rows {
+      spot = Spot { column, row }
+      if spot == floor.socket or player.app.greenhouse.garden.beds.has(spot) { continue }
+
+      line = player.point_at(spot).trim_end()
+      minutes = spot.distance(floor.socket)
+      crops = ["lettuce (free)", "tomato (15)", "melon (40)"].first_items(1 + column / 8)
+      expect line.starts_with("{minutes} min from") and line.ends_with(crops.join(", "))
+      expect line.contains("too far") == (minutes > farthest)
+    }
+  }
+}
+
+test "a bed's line says whether it's too far" {
+  var player = Player.new()
+  _ = player.press(" {make_timid.repeat(3)}\t\tPP")
+  expect player.point_at(Spot { column: 9, row: 1 }).trim_end()
+    == "A tomato bed, worth 6 a harvest: 90% grown, muddy, too far"
+  expect player.point_at(Spot { column: 5, row: 1 }).trim_end()
+    == "A lettuce bed, worth 2 a harvest: 30% grown"
+}
+
+test "the ramp is never too far" {
+  var player = Player.new()
+  player.app.greenhouse = worn_out_greenhouse()
+  _ = player.press(make_timid.repeat(3))
+  expect player.is_told_too_far(1) and not player.is_told_too_far(0)
 }
 
 test "the help fits on the screen, and holds the clock and the keys" {

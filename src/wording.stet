@@ -2,10 +2,10 @@
 import ./bed { Bed, Crop }
 import ./event { Event }
 import ./floor { Spot }
-import ./garden { Garden }
 import ./greenhouse { Greenhouse }
 import ./journal { Journal, minutes_per_day }
 import ./rank
+import ./reach
 import ./refusal { Refusal }
 import ./robot { Robot }
 import ./schedule { RobotId }
@@ -34,17 +34,21 @@ pub fn excuse(reason: Refusal) -> Text {
   }
 }
 
-pub fn tile(garden: Garden, spot: Spot) -> Text {
+// The longest of these lines take all of the screen's 80 columns.
+pub fn tile(greenhouse: Greenhouse, spot: Spot) -> Text {
   if spot == floor.socket { return "The ramp to the socket." }
-  if garden.beds.get(spot) is some(planted) { return bed_report(planted) }
 
+  is_too_far = reach.is_too_far(greenhouse.crew.robots, spot)
+  if greenhouse.garden.beds.get(spot) is some(planted) { return bed_report(planted, is_too_far) }
+
+  place = if is_too_far { "from socket, too far" } else { "from the socket" }
   choices = Crop.all
     .filter(crop => crop.first_column <= spot.column)
     .map(crop => "{crop.name} ({if crop.price == 0 { "free" } else { "{crop.price}" }})")
-  "{spot.distance(floor.socket)} min from the socket. Room for: {choices.join(", ")}"
+  "{spot.distance(floor.socket)} min {place}. Room for: {choices.join(", ")}"
 }
 
-fn bed_report(planted: Bed) -> Text {
+fn bed_report(planted: Bed, is_too_far: Bool) -> Text {
   stage = if planted.is_ripe() {
     "ripe"
   } else {
@@ -61,6 +65,7 @@ fn bed_report(planted: Bed) -> Text {
     report.add(if planted.is_choked() { ", choked by weeds" } else { ", weedy" })
   }
 
+  if is_too_far { report.add(", too far") }
   report
 }
 
@@ -111,4 +116,18 @@ pub fn scoreboard(record: Journal) -> Text {
 test "the news of a trade says who gave way to whom" {
   (asker, giver) = (0, 2)
   expect headline(:traded(asker, giver)) == "Clover traded turns to let Acorn charge first."
+}
+
+test "a bed that's too far is still described in full, in 80 columns" {
+  crop = each(Crop.all)
+  planted = Bed {
+    crop,
+    growth: each(0, crop.growing_minutes - 1, crop.growing_minutes),
+    water_left: each(0, 1, crop.watered_minutes),
+    unweeded_for: each(0, 600, 780),
+  }
+
+  report = bed_report(planted, is_too_far: true)
+  expect report == bed_report(planted, is_too_far: false) + ", too far"
+  expect report.char_count() <= 80
 }
