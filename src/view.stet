@@ -4,11 +4,12 @@ import extra/tui { Run }
 import ./app { App }
 import ./crew_view
 import ./floor_view
-import ./greenhouse { battery_price }
+import ./greenhouse { Greenhouse, battery_price }
 import ./help
 import ./journal { News, minutes_per_day }
 import ./palette
 import ./rank
+import ./reach
 import ./strip_view
 import ./temperament { Dial }
 import ./wording
@@ -68,6 +69,7 @@ fn game(app: App) {
     height: :fixed(strip_view.height),
     (edit frame) => strip_view.draw(edit frame, app.greenhouse),
   )
+  warning(app.greenhouse)
   news(app.greenhouse.journal.news)
   key_line([
     ("tab", "robot"),
@@ -99,6 +101,13 @@ fn header(app: App) {
     ui.label(rank.earned(app.greenhouse.journal.best_day).title, style: palette.strong)
     ui.label(app.greenhouse.garden.coins.with_noun("coin", "coins"), style: palette.gold)
   })
+}
+
+fn warning(greenhouse: Greenhouse) {
+  beds = reach.beds_too_far(greenhouse.crew.robots, greenhouse.garden)
+  if beds > 0 {
+    ui.label(" {wording.too_far_warning(beds)}", style: palette.gold)
+  }
 }
 
 // Fills the rows that are left with the latest news.

@@ -299,6 +299,125 @@ test "the ramp is never too far" {
   expect player.is_told_too_far(1) and not player.is_told_too_far(0)
 }
 
+// Returns the number of beds in the screen's warning, or none if it has no warning.
+fn warned_of(screen: Str) -> Int? {
+  line = try screen.lines().first_where(row => row.contains("too far:"))
+  expect line.contains("try less caution, more preferred charge or a new battery.")
+  line.trim().cut(' ').0.to_int() else panic("the warning has no count")
+}
+
+test "the warning comes once the last robot is too timid for the beds" {
+  var player = Player.new()
+  expect warned_of(player.press(" ")) is none
+  expect warned_of(player.press(make_timid.repeat(2))) is none
+  expect player.press(make_timid).contains(" 10 beds are too far")
+  expect not player.is_told_too_far(1) and player.is_told_too_far(2)
+}
+
+test "the warning counts down as one robot's preferred charge is raised" {
+  var player = Player.new()
+  _ = player.press(" {make_timid.repeat(3)}\t\t")
+  expect warned_of(player.press("P")) == 10
+  expect warned_of(player.press("P")) == 4
+  expect warned_of(player.press("P")) is none
+}
+
+test "a bed can be laid too far away, and is warned of until it's dug up" {
+  var player = Player.new()
+  _ = player.press(" {make_timid.repeat(3)}\t\tPPP")
+  expect not player.is_told_too_far(12) and player.is_told_too_far(13)
+  laid = player.press("1")
+  expect laid.contains("A lettuce bed") and laid.contains(" 1 bed is too far")
+  expect warned_of(player.press("x")) is none
+}
+
+test "a new battery ends the warning before it has been charged" {
+  var player = Player.new()
+  player.app.greenhouse = worn_out_greenhouse()
+  expect warned_of(player.press(" ")) == 4
+  expect not player.is_told_too_far(10) and player.is_told_too_far(11)
+  expect warned_of(player.press("b")) is none
+  expect player.app.greenhouse.crew.robots[0].battery.is_deeply_drained()
+}
+
+// This is a model of the rule, so it uses none of the game's own sums.
+fn count_beds_out_of_range(greenhouse: Greenhouse) -> Int {
+  greenhouse.garden.beds.count((spot, _) => {
+    driving = 2_000 * (spot.column + (spot.row - 3).abs())
+    greenhouse.crew.robots.all(robot => {
+      (capacity, dials) = (robot.battery.capacity, robot.temperament)
+      joules = capacity * dials.preferred_charge / 100 - capacity * dials.caution / 100
+      [5_600, 12_600, 9_600].any(work => driving + work > joules)
+    })
+  })
+}
+
+fn Player.expect_right_warning(edit self) {
+  screen = @screen()
+  beds = count_beds_out_of_range(@app.greenhouse)
+  expect warned_of(screen) == if beds > 0 { beds } else { none }
+  expect not screen.contains("…") and screen.contains("b battery") and screen.contains("q quit")
+}
+
+type Step = lay(Spot) | dig_up | next_robot | turn(Dial, is_up: Bool) | buy_battery | pause | wait
+
+fn Player.take_step(edit self, step: Step) {
+  match step {
+    :lay(spot) => {
+      @app.cursor = spot
+      _ = @press("1")
+    }
+    :dig_up => _ = @press("x")
+    :next_robot => _ = @press("\t")
+    :turn(dial, is_up) => {
+      (down, up) = dial_keys(dial)
+      _ = @press("{if is_up { up } else { down }}")
+    }
+    :buy_battery => _ = @press("b")
+    :pause => _ = @press(" ")
+    :wait => _ = @watch(4)
+  }
+}
+
+test "however it's played, the warning is right after each step, and nothing is cut off" (
+  is_worn_out: Bool,
+  is_timid: Bool,
+  steps: List<Step>,
+) {
+  set_time_limit(120s)
+  var player = Player.new()
+  if is_worn_out { player.app.greenhouse = worn_out_greenhouse() }
+  if is_timid { _ = player.press(make_timid.repeat(3)) }
+  _ = player.press("ff")
+  for step in steps {
+    player.take_step(step)
+    player.expect_right_warning()
+  }
+}
+
+test "the warning comes in the minute that a battery gets too old for the farthest beds" {
+  // Clover has just 900 joules more than it needs for them.
+  var player = Player.new()
+  _ = player.press("{make_timid.repeat(3)}\t\tPPP")
+  while count_beds_out_of_range(player.app.greenhouse) == 0 {
+    expect reach.beds_too_far(player.app.greenhouse.crew.robots, player.app.greenhouse.garden) == 0
+    player.app.beat()
+  }
+
+  expect warned_of(player.screen()) == 2
+}
+
+test "the warning fits when every tile has a bed that's too far" {
+  var player = Player.new()
+  player.app.greenhouse = worn_out_greenhouse()
+  for column in 0..floor.columns {
+    for row in 0..floor.rows { player.take_step(:lay(Spot { column, row })) }
+  }
+
+  expect warned_of(player.press(make_timid.repeat(3))) == 167
+  player.expect_right_warning()
+}
+
 test "the help fits on the screen, and holds the clock and the keys" {
   var player = Player.new()
   screen = player.press("?2")

@@ -69,6 +69,11 @@ fn bed_report(planted: Bed, is_too_far: Bool) -> Text {
   report
 }
 
+pub fn too_far_warning(beds: Size) -> Text {
+  subject = beds.with_noun("bed is", "beds are")
+  "{subject} too far: try less caution, more preferred charge or a new battery."
+}
+
 pub fn doing(greenhouse: Greenhouse, id: RobotId) -> Text {
   robots = greenhouse.crew.robots
   match greenhouse.activity(id) {
