@@ -6,7 +6,7 @@ import ./crew_view
 import ./floor_view
 import ./greenhouse { Greenhouse, battery_price }
 import ./help
-import ./journal { News, minutes_per_day }
+import ./journal { News }
 import ./palette
 import ./rank
 import ./reach
@@ -90,11 +90,10 @@ fn game(app: App) {
 }
 
 fn header(app: App) {
-  now = app.greenhouse.now
   weather = if app.greenhouse.is_night() { "cold night" } else { "warm day" }
   pace = if app.is_paused { "PAUSED" } else { "speed ×{app.speed.minutes_per_beat}" }
   ui.row(gap: 2, () => {
-    ui.label("Day {now / minutes_per_day + 1} {wording.clock(now)}", style: palette.strong)
+    ui.label(wording.day_and_time(app.greenhouse.now), style: palette.strong)
     ui.label(weather, style: palette.muted)
     ui.label(pace, style: if app.is_paused { palette.alarm } else { palette.muted })
     ui.spacer()
@@ -115,7 +114,8 @@ fn news(items: [News]) {
   ui.with_size((_, rows) => {
     for item in items.last_items(rows) {
       style = if item.event is :stranded(_) | :lost(_, _) { palette.alarm } else { palette.plain }
-      ui.label(" {wording.clock(item.minute)}  {wording.headline(item.event)}", style: style)
+      time = wording.day_and_time(item.minute)
+      ui.label(" {time}  {wording.headline(item.event)}", style: style)
     }
   })
 }

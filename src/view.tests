@@ -1,8 +1,10 @@
 // A Session runs the view with no terminal.
 import ./app { Dialog }
+import ./event { Event }
 import ./fixtures { tiles_out }
 import ./floor { Column, Spot }
 import ./greenhouse { worn_out_greenhouse }
+import ./journal { minutes_per_day }
 
 type Player { app: App, session: ui.Session }
 
@@ -235,6 +237,16 @@ test "the news and the score follow the game" {
   expect screen.contains("Last 24 h: {player.app.greenhouse.garden.coins - 30} coins, 0 crops lost")
 }
 
+test "any item of news is shown whole, with its day" (minute: u32, event: Event) {
+  var session = ui.Session.new((80, 1))
+  frame = session.render((edit provider) => with ui.View = edit provider {
+    news([News { minute, event }])
+  })
+
+  expect frame.text().trim()
+    == "Day {minute / 1_440 + 1} {wording.clock(minute)}  {wording.headline(event)}"
+}
+
 test "a rank stays after the earnings that won it have dropped out" {
   var player = Player.new()
   edit greenhouse = player.app.greenhouse
@@ -416,6 +428,22 @@ test "the warning fits when every tile has a bed that's too far" {
 
   expect warned_of(player.press(make_timid.repeat(3))) == 167
   player.expect_right_warning()
+}
+
+test "on a timid crew's second afternoon, the screen tells all that has gone wrong" {
+  var player = Player.new()
+  _ = player.press(make_timid.repeat(3) + "lkk")
+  for _ in 0..33 * 60 { player.app.beat() }
+  screen = player.screen()
+  expect screen.starts_with("Day 2 15:00")
+  lines = [
+    "A tomato bed, worth 6 a harvest: 0% grown, dried out, choked by weeds, too far",
+    "10 beds are too far: try less caution, more preferred charge or a new battery.",
+    "Day 1 18:10  A lettuce rotted before anyone picked it.",
+    "tab robot  c/C caution  g/G generosity  p/P preferred charge  b battery (90)",
+    "arrows move  1 2 3 lay a bed  x dig  space pause  f speed  ? help  q quit",
+  ]
+  for line in lines { expect screen.contains(line) }
 }
 
 test "the help fits on the screen, and holds the clock and the keys" {

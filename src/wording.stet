@@ -23,6 +23,8 @@ pub fn clock(minute: Int) -> Text {
   "{(of_day / 60).zero_pad(2)}:{(of_day % 60).zero_pad(2)}"
 }
 
+pub fn day_and_time(minute: Int) -> Text { "Day {minute / minutes_per_day + 1} {clock(minute)}" }
+
 pub fn excuse(reason: Refusal) -> Text {
   match reason {
     :blocks_socket => "The robots need this ramp to reach the socket."
@@ -116,6 +118,10 @@ pub fn scoreboard(record: Journal) -> Text {
   }
 
   "Last 24 h: {record.coins_in_last_day()} coins, {lost} lost · best {record.best_day} · {goal}"
+}
+
+test "the day changes at midnight" {
+  expect day_and_time(1_439) == "Day 1 23:59" and day_and_time(1_440) == "Day 2 00:00"
 }
 
 test "the news of a trade says who gave way to whom" {
