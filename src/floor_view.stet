@@ -30,6 +30,11 @@ table ripe_color(crop: Crop) -> Color {
   :melon   => :numbered(227)
 }
 
+// The help calls these blue, tan and brown.
+fn soil_color(planted: Bed) -> Color {
+  :numbered(if planted.is_muddy() { 24 } else if planted.is_dry() { 137 } else { 94 })
+}
+
 table chore_glyph(chore: Chore) -> Str {
   :water   => "~"
   :weed    => "#"
@@ -76,12 +81,7 @@ fn draw_glass(edit frame: Frame) {
 }
 
 fn draw_bed(edit frame: Frame, spot: Spot, planted: Bed) {
-  soil = Style {
-    background: :numbered(
-      if planted.is_muddy() { 52 } else if planted.is_dry() { 137 } else { 94 }
-    ),
-  }
-
+  soil = Style { background: soil_color(planted) }
   put_on(edit frame, spot, 0, "   ", soil)
   if planted.needs(:water) {
     put_on(edit frame, spot, 0, if planted.is_dry() { "!" } else { chore_glyph(:water) }, Style {
@@ -146,4 +146,18 @@ fn sprite(id: RobotId, robot: Robot) -> Text {
       " {letter}{chore_glyph(chore)}"
     else => " {letter} "
   }
+}
+
+test "a bed's soil is blue once it's watered, and dries through brown to tan" {
+  var planted = Bed { crop: each(Crop.all) }, colors = List<Color>()
+  _ = planted.tend(:water)
+  for _ in 0..=planted.crop.watered_minutes {
+    var frame = Frame.new((width, height))
+    draw_bed(edit frame, Spot { column: 0, row: 0 }, planted)
+    colors += frame.runs()[1].map(run => run.style.background).filter(color => color != :usual)
+    _ = planted.grow()
+  }
+
+  colors.dedup()
+  expect colors == [:numbered(24), :numbered(94), :numbered(137)]
 }

@@ -15,6 +15,7 @@ pub const text = """
   Time spent below {deep_percent}% eats a battery's health.
 
   Beds   . sown   v ψ ω growing   ♣ ● ◉ ripe   ~ thirsty   ! dry   # weeds
+  Soil   blue: freshly watered, and muddy   brown: damp   tan: dry
   Strip  ▁▃▅▇ charge so far   × stranded   ░▒ booked   · socket free
 
   Everyone waiting? Prefer less charge. Socket idle? Lay more beds.
