@@ -31,11 +31,12 @@ pub fn draw(edit frame: Frame, greenhouse: Greenhouse, selected: RobotId) {
   }
 }
 
+// The gauge is half a row high, so that it doesn't touch the ones above and below it.
 fn append_battery(edit frame: Frame, battery: Battery) {
   level = Style { color: if battery.is_deeply_drained() { :red } else { :green } }
   halves = (battery.percent() * gauge_width * 2).ceil_div(100)
-  frame.append("█".repeat(halves / 2) + "▌".repeat(halves % 2), level)
-  frame.append("░".repeat(gauge_width - halves.ceil_div(2)), palette.muted)
+  frame.append("▄".repeat(halves / 2) + "▖".repeat(halves % 2), level)
+  frame.append("▁".repeat(gauge_width - halves.ceil_div(2)), palette.muted)
   frame.append("{battery.percent()}%".pad_start(5), level)
 
   health = if battery.health() <= poor_health { palette.alarm } else { palette.plain }

@@ -193,9 +193,9 @@ test "any keys can be pressed on a screen of any size" (columns: u8, rows: u8, c
 test "the dial keys change the selected robot, and no other" {
   var player = Player.new()
   screen = player.press("\tcGpp")
-  expect screen.contains(" Acorn   ██▌░░░  40%   100%      5%      60%     70%")
-  expect screen.contains("▸Basil   ████░░  65%   100%     25%     100%     90%")
-  expect player.press("\t\tCgP").contains("▸Acorn   ██▌░░░  40%   100%     10%      50%     75%")
+  expect screen.contains(" Acorn   ▄▄▖▁▁▁  40%   100%      5%      60%     70%")
+  expect screen.contains("▸Basil   ▄▄▄▄▁▁  65%   100%     25%     100%     90%")
+  expect player.press("\t\tCgP").contains("▸Acorn   ▄▄▖▁▁▁  40%   100%     10%      50%     75%")
 }
 
 test "b asks for a new battery" {
