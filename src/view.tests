@@ -455,6 +455,14 @@ test "the help fits on the screen, and holds the clock and the keys" {
   expect after.contains("Day 1 06:00") and after.contains("30 coins") and player.app.dialog is none
 }
 
+test "the help explains the rank, too far and the soil, and still has room for its key" {
+  var player = Player.new()
+  screen = player.press("?")
+  for words in ["best 24 hours earn your rank", "Too far  ", "Soil   blue", "esc back"] {
+    expect screen.contains(words)
+  }
+}
+
 test "quitting has to be confirmed" {
   var player = Player.new()
   expect player.press("q").contains("won't be saved")
