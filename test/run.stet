@@ -1,6 +1,7 @@
 // Types into the built program, PROGRAM, on a terminal of its own, and checks what it draws.
 //
 // It lays a bed on every tile, which is the largest garden there can be, and runs it at top speed.
+// Then it puts every bed out of reach, and tries to undo that while the terminal is too small.
 import exec
 import net
 import settings
@@ -19,6 +20,10 @@ fn wait_for(terminal: net.Conn, edit screen: tui.Pane, text: Str) {
     output = tasks.limit_waits(10s, () => terminal.next()) catch _ { none }
     _ = screen.push(output else panic("it didn't show {text}, but {screen.frame(0).text()}"))
   }
+}
+
+fn resize(terminal: net.Conn, columns: Int, rows: Int) {
+  if Exec.resize(terminal, rows, columns) is not :done { panic("it can't be resized") }
 }
 
 fn main() {
@@ -46,7 +51,19 @@ fn main() {
   wait_for(terminal, edit screen, "Day 2")
   if screen.frame(0).text().contains(" ·  · ") { panic("the garden isn't full") }
 
-  terminal.add("qy".bytes)
+  // At 40% caution and 50% preferred charge, only a new battery could reach any of them.
+  terminal.add("CCCCCCCCpppppppppp\t".repeat(3).bytes)
+  wait_for(terminal, edit screen, "167 beds are too far")
+
+  // The dialog shows that the keys before it have been read.
+  resize(terminal, 60, 20)
+  wait_for(terminal, edit screen, "needs 80 columns")
+  terminal.add("PPPPq".bytes)
+  wait_for(terminal, edit screen, "Leave the greenhouse?")
+  resize(terminal, 80, 24)
+  wait_for(terminal, edit screen, "167 beds are too far")
+
+  terminal.add("y".bytes)
 
   // Read to the end, since it can't end while the terminal's buffer is full.
   while tasks.limit_waits(10s, () => terminal.next()) is not none {}
