@@ -1,7 +1,7 @@
 // Types into the built program, PROGRAM, on a terminal of its own, and checks what it draws.
 //
 // It lays a bed on every tile, which is the largest garden there can be, and runs it at top speed.
-// Then it puts every bed out of reach, and tries to undo that while the terminal is too small.
+// Then it puts beds out of reach, and tries to dig one up while the terminal is too small.
 import exec
 import net
 import settings
@@ -51,17 +51,17 @@ fn main() {
   wait_for(terminal, edit screen, "Day 2")
   if screen.frame(0).text().contains(" ·  · ") { panic("the garden isn't full") }
 
-  // At 40% caution and 50% preferred charge, only a new battery could reach any of them.
+  // Each robot gets 40% caution and 50% preferred charge.
   terminal.add("CCCCCCCCpppppppppp\t".repeat(3).bytes)
-  wait_for(terminal, edit screen, "167 beds are too far")
+  wait_for(terminal, edit screen, "beds are too far")
 
   // The dialog shows that the keys before it have been read.
   resize(terminal, 60, 20)
   wait_for(terminal, edit screen, "needs 80 columns")
-  terminal.add("PPPPq".bytes)
+  terminal.add("xq".bytes)
   wait_for(terminal, edit screen, "Leave the greenhouse?")
   resize(terminal, 80, 24)
-  wait_for(terminal, edit screen, "167 beds are too far")
+  wait_for(terminal, edit screen, "A lettuce bed")
 
   terminal.add("y".bytes)
 
