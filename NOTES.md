@@ -3,6 +3,8 @@
 ## Open questions about the spec
 - Should Ctrl-Z and Ctrl-L be ignored too while the terminal is too small? Here they still suspend and
   redraw, since they belong to the terminal and change nothing in the game.
+- Should the warning about beds that are too far show while the help is open? Here the help covers it
+  at 80 by 24, as it does the garden.
 
 ## Rules that must always hold
 1. A robot accepts a chore only if its estimate covers the work, the trip back and the wait for its

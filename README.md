@@ -2,12 +2,13 @@
 
 A full-screen terminal game. Acorn, Basil and Clover water, weed and harvest on their own, but the
 greenhouse has only one socket. They book turns at it, trade them, and sometimes tow a stranded
-friend home. You lay out the beds and tune the robots, to earn as much as you can in 24 hours.
+friend home. You lay out the beds and tune the robots, and your best 24 hours earn your rank.
 
     stet build
     tmp/main
 
-It needs a UTF-8 terminal of at least 80 by 24. A garden isn't saved.
+It needs a UTF-8 terminal of at least 80 by 24. In a smaller one it pauses and takes no orders,
+though you can still quit. A garden isn't saved.
 
 | Key | What it does |
 |-|-|
@@ -31,6 +32,12 @@ is five minutes, and `░` is one that the robot has only part of:
 
 Acorn starts out reckless, Basil hogs the socket for the last few percent, and Clover seldom gives
 way. That does for ten beds, but a field of melons needs a better rhythm.
+
+A tile is "too far" if no robot can get there from the socket, do the hardest chore and get back on
+its preferred charge, less its reserve. The line about the tile under the cursor says so, and a
+warning counts the beds that are. Less caution, more preferred charge or a new battery helps.
+This is only advice: you can still lay a bed there, and a robot that happens to hold more than its
+preferred charge may still go. One may also go for a lighter chore, such as watering.
 
 ## What's proved
 These hold for every minute of the simulation (`Greenhouse.tick`) and every order that the player can
@@ -75,10 +82,20 @@ The player's orders
 - A battery can be bought just when the old one's health is below 100% and there are coins for it.
   It's always paid for. Like a dial, it changes only the robot that it's for.
 
+Too far
+- A tile counts as too far just when each robot's estimate would refuse some chore there, if it left
+  the socket with exactly its preferred charge and had no wait afterwards.
+- No robot at the socket can afford to weed such a tile, unless it holds more than its preferred
+  charge.
+- The count of beds that are too far is above zero just when there is one.
+- Less caution, more preferred charge and a new battery never put a tile out of a robot's reach.
+
 ## What's only tested
 - That the program never panics. Sums, indexes, the dials' ranges and that a chore's bed is still
   there are checked at run time.
 - The keys, which give the orders, and the screen, the strip and the news, which show the results.
+  That includes that no key changes the game while the terminal is too small, that the warning is
+  shown with the exact count, and that nothing is cut off at 80 by 24.
 - Which chores and turns the robots choose, that no two share a chore, and that they do trade or tow
   when they may. The proofs would allow robots that never did any of those.
 - How long a turn is. The proofs would allow every turn to be one minute, and a few really are too
@@ -96,4 +113,5 @@ The player's orders
   The main claims are on its type and on `tick`.
 - `robot` has the estimate, `battery` the charging and wear, and `schedule` the book of turns.
 - `booking`, `trade`, `rescue` and `chores` are the robots' choices, as pure functions.
+- `reach` says which tiles are too far. Only the screen uses it.
 - `view` has the layout and the keys, which change an `app`. The `*_view` files draw its parts.
