@@ -1,4 +1,3 @@
-import arrays
 import ./battery { Capacity, Percent }
 import ./fixtures { garden_with, robot_with }
 import ./floor { Column }
@@ -13,10 +12,11 @@ fn Greenhouse.run(edit self, minutes: Size) {
 // Returns a new game, but with batteries that are worn out, and just the coins to replace one.
 pub fn worn_out_greenhouse() -> Greenhouse {
   start = Greenhouse.new()
-  robots = arrays.map(
-    start.crew.robots,
-    robot => Robot.new(robot.temperament, Battery.new(10, battery.worn_out_capacity)),
-  )
+  var robots = copy start.crew.robots
+  for edit robot in robots {
+    robot = Robot.new(robot.temperament, Battery.new(10, battery.worn_out_capacity))
+  }
+
   Greenhouse { ..start, crew: Crew.new(robots), garden: with_coins(start.garden, battery_price) }
 }
 
