@@ -1,10 +1,10 @@
 # Notes
 
 ## Open questions about the spec
-- Should Ctrl-Z and Ctrl-L be ignored too while the terminal is too small? Here they still suspend and
-  redraw, since they belong to the terminal and change nothing in the game.
-- Should the warning about beds that are too far show while the help is open? Here the help covers it
-  at 80 by 24, as it does the garden.
+- Should `d` still close the diary while the terminal is too small? The ticket says that `d` is
+  ignored there, so here only Esc closes it.
+- If the game may not look in its folder, is that a save that can't be read, or saving that's
+  impossible? Here it's refused, since the garden may well be in there.
 
 ## Rules that must always hold
 1. A robot accepts a chore only if its estimate covers the work, the trip back and the wait for its
@@ -18,6 +18,12 @@
 7. No key changes the game while the terminal is too small to show it.
 8. The warning is there just when a bed is too far, and its count is right.
 9. Nothing on the screen is cut off at 80 by 24.
+10. A robot's chore is always at a bed.
+11. A garden that's reopened or gone back to plays on exactly as it would have from that minute,
+    given the same orders. Only its best 24 hours and rank may differ, and those never fall by going
+    back.
+12. Being killed at any moment leaves the last whole save, which opens.
+13. All of these hold for a reopened or restored garden too.
 
 ## Other rules that a player would notice
 - An estimate assumes a dry floor, a warm day and a new battery. Caution has to cover the difference,
@@ -56,10 +62,28 @@
 - A rank is earned by the best 24 hours so far, and is never lost. The game has no end, and nothing
   in it is random.
 - A robot at the wall is "waiting" if it would plug in were the socket free, and otherwise "resting".
-- The strip reaches two and a half hours each way. Where two robots share a column, the socket's lane
-  names the first.
-- A refusal is shown until the cursor or the selection moves, a bed or a battery is ordered, or its
-  reason has gone.
-- The clock stops while a dialog is open or the terminal is too small.
+- The strip reaches two and a half hours each way at 80 columns. Each further column goes to its
+  past, up to 24 hours. Where two robots share a column, the socket's lane names the first.
+- A refusal is shown until the cursor or the selection moves, a bed or a battery is ordered, the
+  player goes back to a morning, or its reason has gone.
+- The clock stops while a dialog is open or the terminal is too small. A dialog may cover the
+  warnings.
 - While the terminal is too small, keys are ignored and not kept for later. The exceptions are `q`,
-  Ctrl-C and the keys that answer or close an open dialog.
+  Ctrl-C, Ctrl-Z, Ctrl-L and the keys that answer or close an open dialog, other than the diary's `d`
+  and the `y` that goes back.
+- A morning is the garden as the clock reaches 06:00, at any speed, before any order in that minute.
+  A new garden's start is day 1's. The diary keeps the last seven.
+- A stranding counts in the 24 hours in which it began.
+- Going back restores a morning, paused, with its strip and news, and drops the later ones. It keeps
+  the best 24 hours, rank, cursor, selected robot and speed.
+- A garden reopens as it was left, with its diary, cursor, selected robot and speed, but paused, with
+  no dialog or refusal.
+- The game saves each morning, on going back and on leaving. A morning's save is of 06:00 exactly, at
+  any speed. It also saves as it opens, so that it can warn at once if saving is impossible.
+- From a save that fails until one succeeds, a warning takes a row from the news, and the question on
+  leaving says so. If the last save fails, `y` exits with 1, and Ctrl-C and signals exit as usual.
+- A game that couldn't lock its garden as it opened never saves over what another game has saved
+  since.
+- A save is also refused if it holds what no play could lead to and the game relies on: a bed on the
+  ramp or in too much shade, two robots with one chore, a turn that's over a day from the clock, news
+  from the future, a best 24 hours that's too low, or a diary whose days don't lead up to the clock.
