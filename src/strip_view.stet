@@ -2,7 +2,7 @@
 // turn that the robot holds. The socket's lane puts all of their turns together.
 import extra/tui { Frame, Run, Style }
 import ./greenhouse { Greenhouse }
-import ./journal { Reading }
+import ./journal { Reading, minutes_per_day }
 import ./palette
 import ./schedule { RobotId, robot_count }
 import ./wording
@@ -11,11 +11,16 @@ import ./battery
 pub const height = robot_count + 2
 
 const minutes_per_cell = 5
-const past_cells = 30
 const future_cells = 30
 const label_width = 8
-const now_column = label_width + past_cells
+const share_width = 11
 const bars = ["▁", "▂", "▃", "▄", "▅", "▆", "▇"]
+
+// The columns that the labels, the line for now, the future and the shares take. The rest are past.
+const fixed_width = label_width + 1 + future_cells + share_width
+
+// At this width it shows all that the journal remembers.
+pub const max_width = fixed_width + minutes_per_day / minutes_per_cell
 
 pub fn draw(edit frame: Frame, greenhouse: Greenhouse) {
   draw_ruler(edit frame, greenhouse.now)
@@ -43,29 +48,33 @@ fn minutes_of(cell: Int, now: Int) -> List<Int> {
   List.filled_by(end - start, offset => start + offset)
 }
 
-fn column_of(cell: Int) -> Int {
-  now_column + cell + (if cell >= 0 { 1 } else { 0 })
+fn past_cells(frame: Frame) -> Int { frame.columns - fixed_width }
+
+fn column_of_now(frame: Frame) -> Int { label_width + past_cells(frame) }
+
+fn column_of(frame: Frame, cell: Int) -> Int {
+  column_of_now(frame) + cell + (if cell >= 0 { 1 } else { 0 })
 }
 
 fn draw_ruler(edit frame: Frame, now: Int) {
   frame.put(0, 0, "─".repeat(frame.columns), palette.muted)
   frame.put(0, 0, " Turns ", palette.strong)
-  for cell in -past_cells..future_cells {
+  for cell in -past_cells(frame)..future_cells {
     minute = minute_of(cell, now)
     is_clear_of_now = not (-8 < cell < 2)
     if minute % 60 == 0 and is_clear_of_now {
-      frame.put(column_of(cell), 0, "┬{wording.clock(minute)}", palette.muted)
+      frame.put(column_of(frame, cell), 0, "┬{wording.clock(minute)}", palette.muted)
     }
   }
 
-  frame.put(now_column - 1, 0, "now", palette.strong)
+  frame.put(column_of_now(frame) - 1, 0, "now", palette.strong)
 }
 
 fn draw_lane(edit frame: Frame, row: Int, now: Int, cell_for: fn([Int]) -> Run) {
-  frame.put(now_column, row, "┃", palette.strong)
-  for cell in -past_cells..future_cells {
+  frame.put(column_of_now(frame), row, "┃", palette.strong)
+  for cell in -past_cells(frame)..future_cells {
     run = cell_for(minutes_of(cell, now))
-    frame.put(column_of(cell), row, run.text, run.style)
+    frame.put(column_of(frame, cell), row, run.text, run.style)
   }
 }
 

@@ -1,6 +1,9 @@
 import ./floor { Spot }
 import ./temperament { Dial, Temperament }
 
+// Where the line for now is at 80 columns.
+const now_column = 38
+
 fn strip(greenhouse: Greenhouse) -> Text {
   var frame = Frame.new((80, height))
   draw(edit frame, greenhouse)

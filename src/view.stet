@@ -24,7 +24,7 @@ pub fn show(edit app: App) {
         "The greenhouse needs {floor_view.width} columns and {min_rows} rows. It's paused until it has them."
       )
     } else {
-      play(edit app)
+      play(edit app, columns)
     }
   })
 
@@ -38,9 +38,9 @@ pub fn show(edit app: App) {
 }
 
 // Whatever changes the game belongs in here, so that it only happens while the game is drawn.
-fn play(edit app: App) {
+fn play(edit app: App, columns: Size) {
   if app.is_running() and ui.every("beat", beat) { app.beat() }
-  ui.column(width: :fixed(floor_view.width), height: :fill, () => game(app))
+  ui.column(width: :fixed(min(columns, strip_view.max_width)), height: :fill, () => game(app))
 
   garden_keys(edit app)
   robot_keys(edit app)
@@ -92,7 +92,7 @@ fn game(app: App) {
 fn header(app: App) {
   weather = if app.greenhouse.is_night() { "cold night" } else { "warm day" }
   pace = if app.is_paused { "PAUSED" } else { "speed ×{app.speed.minutes_per_beat}" }
-  ui.row(gap: 2, () => {
+  ui.row(width: :fixed(floor_view.width), gap: 2, () => {
     ui.label(wording.day_and_time(app.greenhouse.now), style: palette.strong)
     ui.label(weather, style: palette.muted)
     ui.label(pace, style: if app.is_paused { palette.alarm } else { palette.muted })
