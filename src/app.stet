@@ -1,5 +1,6 @@
-// A game in progress: the greenhouse, and what the player is pointing at.
+// A game in progress: the greenhouse, its diary, and what the player is pointing at.
 import ./bed { Crop }
+import ./diary { Diary }
 import ./floor { Spot }
 import ./greenhouse { Greenhouse }
 import ./refusal { Refusal }
@@ -16,6 +17,7 @@ pub type Dialog = help | quit
 
 pub data App {
   greenhouse: Greenhouse,
+  diary: Diary,
   cursor: Spot = Spot { column: 8, row: 3 },
   selected: RobotId = 0,
   speed: Speed = :normal,
@@ -25,12 +27,19 @@ pub data App {
   refusal: Refusal? = none,
 }
 
-pub fn App.new() -> App { App { greenhouse: Greenhouse.new() } }
+pub fn App.new() -> App {
+  greenhouse = Greenhouse.new()
+  App { greenhouse, diary: Diary.new(greenhouse) }
+}
 
 pub fn App.is_running(self) -> Bool { not @is_paused and @dialog is none }
 
 pub fn App.beat(edit self) {
-  for _ in 0..@speed.minutes_per_beat { @greenhouse.tick() }
+  for _ in 0..@speed.minutes_per_beat {
+    @greenhouse.tick()
+    if @greenhouse.is_morning() { @diary.add(@greenhouse) }
+  }
+
   if @refusal is some(reason) and @has_lapsed(reason) { @refusal = none }
 }
 

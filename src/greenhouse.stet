@@ -63,6 +63,8 @@ pub fn Greenhouse.new() -> Greenhouse {
   Greenhouse { now: dawn, crew: Crew.new(robots), garden: Garden.starter(), journal: Journal.new() }
 }
 
+pub fn Greenhouse.is_morning(self) -> Bool { @now % minutes_per_day == dawn }
+
 pub fn Greenhouse.is_night(self) -> Bool { not (dawn <= @now % minutes_per_day < dusk) }
 
 pub spec fn Greenhouse.has_charged(self, id: RobotId, before: Greenhouse) -> Bool {

@@ -1,0 +1,22 @@
+// The last seven mornings, each as a copy of the whole greenhouse.
+import ./greenhouse { Greenhouse }
+
+const mornings_kept = 7
+
+// The newest comes first. They're frozen because the whole game is copied for each key and beat.
+pub type Diary { pub readonly mornings: List<Frozen<Greenhouse>> }
+  claim 1 <= @mornings.size <= mornings_kept
+  claim every morning in @mornings { morning.is_morning() }
+
+pub fn Diary.new(morning: Greenhouse) -> Diary {
+  require morning.is_morning()
+
+  Diary { mornings: [Frozen.of(morning)] }
+}
+
+pub fn Diary.add(edit self, morning: Greenhouse) {
+  require morning.is_morning()
+
+  @mornings.insert(0, Frozen.of(morning))
+  @mornings.truncate(mornings_kept)
+}
