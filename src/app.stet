@@ -1,6 +1,6 @@
 // A game in progress: the greenhouse, its diary, and what the player is pointing at.
 import ./bed { Crop }
-import ./diary { Diary }
+import ./diary { Diary, MorningsAgo }
 import ./floor { Spot }
 import ./greenhouse { Greenhouse }
 import ./refusal { Refusal }
@@ -13,7 +13,7 @@ pub table Speed | minutes_per_beat: Size {
   fastest       | 16
 }
 
-pub type Dialog = help | quit
+pub type Dialog = help | quit | diary(selected: MorningsAgo)
 
 pub data App {
   greenhouse: Greenhouse,

@@ -3,6 +3,9 @@ import ./greenhouse { Greenhouse }
 
 const mornings_kept = 7
 
+// The newest morning is 0.
+pub type MorningsAgo = Int where 0 <= it < mornings_kept
+
 // The newest comes first. They're frozen because the whole game is copied for each key and beat.
 pub type Diary { pub readonly mornings: List<Frozen<Greenhouse>> }
   claim 1 <= @mornings.size <= mornings_kept

@@ -9,6 +9,8 @@ fn Greenhouse.run(edit self, minutes: Size) {
   for _ in 0..minutes { @tick() }
 }
 
+pub fn new_greenhouse_at(now: Size) -> Greenhouse { Greenhouse { ..Greenhouse.new(), now } }
+
 // Returns a new game, but with batteries that are worn out, and just the coins to replace one.
 pub fn worn_out_greenhouse() -> Greenhouse {
   start = Greenhouse.new()

@@ -11,7 +11,12 @@ pub type Activity = working | charging | queuing | resting | stranded
 pub data Reading { activity: Activity, percent: Int }
 pub data News { minute: Int, event: Event }
 
-data Entry { readings: [Reading; robot_count], coins: Int = 0, losses: Int = 0 }
+data Entry {
+  readings: [Reading; robot_count],
+  coins: Int = 0,
+  losses: Int = 0,
+  strandings: Int = 0,
+}
 
 // `best_day` is the most coins that any 24 hours have earned.
 pub type Journal { day: Deque<Entry>, pub readonly news: List<News>, pub readonly best_day: Int }
@@ -19,7 +24,12 @@ pub type Journal { day: Deque<Entry>, pub readonly news: List<News>, pub readonl
 pub fn Journal.new() -> Journal { Journal { day: Deque(), news: [], best_day: 0 } }
 
 pub fn Journal.record(edit self, minute: Int, readings: [Reading; robot_count], events: [Event]) {
-  var entry = Entry { readings, losses: events.count(happened => happened is :lost(_, _)) }
+  var entry = Entry {
+    readings,
+    losses: events.count(happened => happened is :lost(_, _)),
+    strandings: events.count(happened => happened is :stranded(_)),
+  }
+
   for happened in events {
     if happened is :earned(coins) {
       entry.coins += coins
@@ -37,6 +47,8 @@ pub fn Journal.record(edit self, minute: Int, readings: [Reading; robot_count], 
 pub fn Journal.coins_in_last_day(self) -> Int { @day.map(entry => entry.coins).sum() }
 
 pub fn Journal.losses_in_last_day(self) -> Int { @day.map(entry => entry.losses).sum() }
+
+pub fn Journal.strandings_in_last_day(self) -> Int { @day.map(entry => entry.strandings).sum() }
 
 // The minute that has just passed was 1 minute ago.
 pub fn Journal.reading(self, id: RobotId, minutes_ago: Int) -> Reading? {

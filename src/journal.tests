@@ -28,3 +28,13 @@ test "only the latest news is kept" {
   for minute in 0..50 { journal.record(minute, [resting; 3], [:stranded(0)]) }
   expect journal.news.size == 20 and journal.news.last()?.minute == 49
 }
+
+test "each stranding counts for a day, even once it's out of the news" {
+  var journal = Journal.new()
+  journal.record(0, [resting; 3], [:stranded(0), :stranded(1)])
+  for minute in 1..1_440 { journal.record(minute, [resting; 3], [:traded(0, 1)]) }
+  expect journal.strandings_in_last_day() == 2
+
+  journal.record(1_440, [resting; 3], [])
+  expect journal.strandings_in_last_day() == 0
+}

@@ -3,6 +3,8 @@ import extra/term_ui as ui
 import extra/tui { Run }
 import ./app { App }
 import ./crew_view
+import ./diary { MorningsAgo }
+import ./diary_view
 import ./floor_view
 import ./greenhouse { Greenhouse, battery_price }
 import ./help
@@ -18,8 +20,10 @@ const beat = 200ms
 const min_rows = 24
 
 pub fn show(edit app: App) {
+  var is_too_small = true
   ui.with_size((columns, rows) => {
-    if columns < floor_view.width or rows < min_rows {
+    is_too_small = columns < floor_view.width or rows < min_rows
+    if is_too_small {
       ui.text(
         "The greenhouse needs {floor_view.width} columns and {min_rows} rows. It's paused until it has them."
       )
@@ -33,6 +37,7 @@ pub fn show(edit app: App) {
   match app.dialog {
     some(:help) => help_dialog(edit app)
     some(:quit) => quit_dialog(edit app)
+    some(:diary(selected)) => diary_dialog(edit app, selected, is_too_small)
     none => {}
   }
 }
@@ -46,6 +51,7 @@ fn play(edit app: App, columns: Size) {
   robot_keys(edit app)
   if ui.is_pressed(:char(' ')) { app.is_paused = not app.is_paused }
   if ui.is_pressed(:char('f')) { app.change_speed() }
+  if ui.is_pressed(:char('d')) { app.dialog = :diary(0) }
   if ui.is_pressed(:char('?')) { app.dialog = :help }
 }
 
@@ -80,10 +86,11 @@ fn game(app: App) {
   ])
   key_line([
     ("arrows", "move"),
-    ("1 2 3", "lay a bed"),
+    ("1 2 3", "lay bed"),
     ("x", "dig"),
     ("space", "pause"),
     ("f", "speed"),
+    ("d", "diary"),
     ("?", "help"),
     ("q", "quit"),
   ])
@@ -164,6 +171,21 @@ fn help_dialog(edit app: App) {
     key_line([("esc", "back to the greenhouse")])
     if ui.is_pressed(:escape) or ui.is_pressed(:char('?')) or ui.is_pressed(:char('q')) {
       app.dialog = none
+    }
+  })
+}
+
+fn diary_dialog(edit app: App, selected: MorningsAgo, is_too_small: Bool) {
+  ui.dialog("diary", "Diary", width: :fixed(74), gap: 1, () => {
+    diary_view.show(app.diary, selected)
+    key_line([("up/down", "select"), ("esc", "close")])
+    if ui.is_pressed(:escape) { app.dialog = none }
+    if is_too_small { return }
+
+    if ui.is_pressed(:char('d')) { app.dialog = none }
+    if ui.is_pressed(:up) or ui.is_pressed(:char('k')) { app.dialog = :diary(max(selected - 1, 0)) }
+    if ui.is_pressed(:down) or ui.is_pressed(:char('j')) {
+      app.dialog = :diary(min(selected + 1, app.diary.mornings.size - 1))
     }
   })
 }

@@ -1,37 +1,38 @@
 // A Session runs the view with no terminal.
 import ./app { Dialog }
+import ./diary { full_diary }
 import ./event { Event }
 import ./fixtures { tiles_out }
 import ./floor { Column, Spot }
 import ./greenhouse { worn_out_greenhouse }
 import ./journal { minutes_per_day }
 
-type Player { app: App, session: ui.Session }
+pub type Player { pub app: App, session: ui.Session }
 
-fn Player.new() -> Player {
+pub fn Player.new() -> Player {
   var player = Player { app: App.new(), session: ui.Session.new((80, 24)) }
   _ = player.screen()
   player
 }
 
-fn Player.screen(edit self) -> Text {
+pub fn Player.screen(edit self) -> Text {
   @session.render((edit provider) => with ui.View = edit provider { show(edit @app) }).text()
 }
 
 // Returns the screen after these keys.
-fn Player.press(edit self, keys: Str) -> Text {
+pub fn Player.press(edit self, keys: Str) -> Text {
   @session.send_keys(keys)
   @screen()
 }
 
 // Returns the screen once the terminal has this many columns and rows.
-fn Player.resize(edit self, size: (Int, Int)) -> Text {
+pub fn Player.resize(edit self, size: (Int, Int)) -> Text {
   @session.resize(size)
   @screen()
 }
 
 // Returns the screen after this many beats.
-fn Player.watch(edit self, beats: Size) -> Text {
+pub fn Player.watch(edit self, beats: Size) -> Text {
   for _ in 0..beats {
     @session.advance(beat)
     _ = @screen()
@@ -143,7 +144,7 @@ test "on any terminal that's too small, a key can only ask to quit or answer a d
   set_time_limit(120s)
   var player = Player.new()
   cursor = Spot { column: 9, row: if is_on_bed { 1 } else { 2 } }
-  before = App { ..player.app, cursor, is_paused, dialog }
+  before = App { ..player.app, diary: full_diary(), cursor, is_paused, dialog }
   player.session.resize((Int(small.columns), Int(small.rows)))
   for key in keyboard().filter(key => (dialog, key) != (:quit, :char('y'))) {
     player.app = before
@@ -163,6 +164,7 @@ fn dialog_after(dialog: Dialog?, key: tui.Key) -> Dialog? {
     (none, :char('q')) => :quit
     (some(:quit), :char('n') | :escape) => none
     (some(:help), :char('?') | :char('q') | :escape) => none
+    (some(:diary(_)), :escape) => none
     else => dialog
   }
 }
@@ -265,7 +267,7 @@ test "a rank stays after the earnings that won it have dropped out" {
 }
 
 // These keys give a robot 40% caution and 50% preferred charge, and then select the next.
-const make_timid = "CCCCCCCCpppppppppp\t"
+pub const make_timid = "CCCCCCCCpppppppppp\t"
 
 // Moves the cursor, and returns the line about the tile that's under it.
 fn Player.point_at(edit self, spot: Spot) -> Text {
@@ -441,7 +443,7 @@ test "on a timid crew's second afternoon, the screen tells all that has gone wro
     "10 beds are too far: try less caution, more preferred charge or a new battery.",
     "Day 1 18:10  A lettuce rotted before anyone picked it.",
     "tab robot  c/C caution  g/G generosity  p/P preferred charge  b battery (90)",
-    "arrows move  1 2 3 lay a bed  x dig  space pause  f speed  ? help  q quit",
+    "arrows move  1 2 3 lay bed  x dig  space pause  f speed  d diary  ? help  q quit",
   ]
   for line in lines { expect screen.contains(line) }
 }

@@ -23,7 +23,9 @@ pub fn clock(minute: Int) -> Text {
   "{(of_day / 60).zero_pad(2)}:{(of_day % 60).zero_pad(2)}"
 }
 
-pub fn day_and_time(minute: Int) -> Text { "Day {minute / minutes_per_day + 1} {clock(minute)}" }
+pub fn day(minute: Int) -> Int { minute / minutes_per_day + 1 }
+
+pub fn day_and_time(minute: Int) -> Text { "Day {day(minute)} {clock(minute)}" }
 
 pub fn excuse(reason: Refusal) -> Text {
   match reason {
