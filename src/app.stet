@@ -13,7 +13,7 @@ pub table Speed | minutes_per_beat: Size {
   fastest       | 16
 }
 
-pub type Dialog = help | quit | diary(selected: MorningsAgo)
+pub type Dialog = help | quit | diary(selected: MorningsAgo) | go_back(MorningsAgo)
 
 pub data App {
   greenhouse: Greenhouse,
@@ -81,4 +81,13 @@ pub fn App.turn_dial(edit self, dial: Dial, steps: Int) {
 pub fn App.buy_battery(edit self) {
   @refusal = none
   @greenhouse.buy_battery(@selected) catch reason { @refusal = reason }
+}
+
+pub fn App.go_back(edit self, ago: MorningsAgo) {
+  require ago < @diary.mornings.size
+
+  best_day = @greenhouse.journal.best_day
+  @greenhouse = @diary.turn_back(ago)
+  @greenhouse.raise_best_day(best_day)
+  (@is_paused, @dialog, @refusal) = (true, none, none)
 }

@@ -33,3 +33,56 @@ test "the last seven mornings are kept, newest first" {
   expect app.diary.mornings.map(morning => Int(morning.now))
     == [9, 8, 7, 6, 5, 4, 3].map(day => at(day, 6))
 }
+
+pub type Order =
+  | lay(Spot, Crop)
+  | dig_up(nth: u8)
+  | next_robot
+  | turn(Dial, i8)
+  | buy_battery
+  | wait(beats: u8)
+
+pub type Orders = List<Order> where it.size <= 12
+
+pub fn give(edit app: App, orders: [Order]) {
+  for order in orders {
+    match order {
+      :lay(spot, crop) => {
+        app.cursor = spot
+        app.lay(crop)
+      }
+      :dig_up(nth) => {
+        spots = app.greenhouse.garden.beds.keys()
+        if not spots.is_empty() { app.cursor = spots[nth % spots.size] }
+        app.dig_up()
+      }
+      :next_robot => app.select_next_robot()
+      :turn(dial, steps) => app.turn_dial(dial, steps)
+      :buy_battery => app.buy_battery()
+      :wait(beats) => for _ in 0..beats { app.beat() }
+    }
+  }
+}
+
+test "a morning that's gone back to plays on as it would have, apart from its best 24 hours" (
+  earlier: Orders,
+  undone: Orders,
+  later: Orders,
+) {
+  set_time_limit(120s)
+  var app = App.new()
+  give(edit app, earlier)
+  run_to(edit app, app.diary.mornings[0].now + minutes_per_day)
+  var straight = copy app
+
+  give(edit app, undone)
+  best_day = app.greenhouse.journal.best_day
+  app.go_back(app.diary.mornings.size - straight.diary.mornings.size)
+  expect app.greenhouse.journal.best_day == best_day and app.diary == straight.diary
+
+  straight.selected = app.selected
+  give(edit app, later)
+  give(edit straight, later)
+  straight.greenhouse.raise_best_day(best_day)
+  expect app.greenhouse == straight.greenhouse
+}

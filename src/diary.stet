@@ -23,3 +23,11 @@ pub fn Diary.add(edit self, morning: Greenhouse) {
   @mornings.insert(0, Frozen.of(morning))
   @mornings.truncate(mornings_kept)
 }
+
+// Drops the mornings after this one, and returns it.
+pub fn Diary.turn_back(edit self, ago: MorningsAgo) -> Greenhouse {
+  require ago < @mornings.size
+
+  @mornings.remove_range(0, ago)
+  @mornings[0].value
+}

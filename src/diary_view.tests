@@ -81,3 +81,78 @@ test "the diary shows the days on which a garden was ruined" {
   expect rows_on(player.press("d"))
     == ["4, 10, 6, 128, 0, 0, 0, 18%", "3, 10, 6, 128, 2, 9, 0, 18%", day_2, day_1]
 }
+
+fn charges(app: App) -> List<Int> {
+  app.greenhouse.crew.robots.map(robot => robot.battery.percent())
+}
+
+test "going back to the newest morning restores it, paused" {
+  var player = player_at_noon_on_day_3()
+  screen = player.press("d\ry")
+  expect screen.starts_with("Day 3 06:00  warm day  PAUSED") and screen.contains("214 coins")
+  expect charges(player.app) == [42, 95, 81]
+  expect rows_on(player.press("d")) == [day_3, day_2, day_1]
+}
+
+test "Enter asks first, and n or Esc returns to the diary with nothing changed" {
+  var player = player_with_ruined_garden()
+  diary = player.press("djj")
+  before = player.app
+  for answer in ["n", "\x1b"] {
+    question = player.press("\r")
+    expect question.contains("Go back to the morning of day 2?")
+    expect question.contains("Everything since then will be lost.")
+    expect player.press(answer) == diary and player.app == before
+  }
+}
+
+test "a ruined garden can be taken back, and then grows as if it had been left alone" {
+  var player = player_with_ruined_garden(), untouched = Player.new()
+  run_to(edit untouched.app, at(2, 6))
+
+  // The screen has the dials, the strip and the news.
+  screen = player.press("djj\ry")
+  expect screen == untouched.press(" ")
+  expect screen.contains("126 coins") and not screen.contains("too far")
+  expect charges(player.app) == [35, 99, 23]
+  expect player.app.greenhouse.journal.news.all(item => item.minute < at(2, 6))
+  expect rows_on(player.press("d")) == [day_2, day_1]
+
+  _ = player.press("d ")
+  run_to(edit player.app, at(3, 7))
+  expect rows_on(player.press("d")) == [day_3, day_2, day_1]
+}
+
+test "going back keeps the best 24 hours and the rank" {
+  var player = Player.new()
+  _ = player.press("2l2")
+  run_to(edit player.app, at(3, 6))
+  expect player.screen().contains("best 132") and player.screen().contains("Kitchen garden")
+  expect rows_on(player.press("d"))[0] == "3, 12, 0, 232, 114, 0, 0, 78%"
+
+  screen = player.press("jj\ry")
+  expect screen.contains("Kitchen garden  30 coins")
+  expect screen.contains("Last 24 h: 0 coins, 0 crops lost · best 132")
+  expect player.app.greenhouse.garden.beds.size == 10
+}
+
+test "going back keeps the cursor, the selected robot and the speed, and clears a refusal" {
+  var player = Player.new()
+  expect player.press("jl\tfx").contains("no bed here")
+  before = player.app
+  expect not player.press("d\ry").contains("no bed here")
+  expect player.app == App { ..before, is_paused: true, refusal: none }
+}
+
+test "y doesn't go back while the terminal is too small" {
+  var player = Player.new()
+  run_to(edit player.app, at(2, 12))
+  question = player.press(" dj\r")
+  expect question.starts_with("Day 2 12:00") and question.contains("morning of day 1?")
+
+  // Nothing is drawn between the resize and the key.
+  player.session.resize(each((79, 24), (80, 23)))
+  _ = player.press("y")
+  expect player.resize((80, 24)) == question
+  expect player.press("y").starts_with("Day 1 06:00")
+}

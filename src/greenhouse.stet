@@ -235,3 +235,5 @@ pub fn Greenhouse.buy_battery(edit self, id: RobotId) {
   @garden.spend(battery_price)
   @crew.renew_battery(id)
 }
+
+pub fn Greenhouse.raise_best_day(edit self, coins: Int) { @journal.raise_best_day(coins) }

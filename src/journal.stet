@@ -44,6 +44,8 @@ pub fn Journal.record(edit self, minute: Int, readings: [Reading; robot_count], 
   @best_day = max(@best_day, @coins_in_last_day())
 }
 
+pub fn Journal.raise_best_day(edit self, coins: Int) { @best_day = max(@best_day, coins) }
+
 pub fn Journal.coins_in_last_day(self) -> Int { @day.map(entry => entry.coins).sum() }
 
 pub fn Journal.losses_in_last_day(self) -> Int { @day.map(entry => entry.losses).sum() }

@@ -38,11 +38,12 @@ pub fn show(edit app: App) {
     some(:help) => help_dialog(edit app)
     some(:quit) => quit_dialog(edit app)
     some(:diary(selected)) => diary_dialog(edit app, selected, is_too_small)
+    some(:go_back(ago)) => go_back_dialog(edit app, ago, is_too_small)
     none => {}
   }
 }
 
-// Whatever changes the game belongs in here, so that it only happens while the game is drawn.
+// The clock and the orders belong in here, so that they only run while the game is drawn.
 fn play(edit app: App, columns: Size) {
   if app.is_running() and ui.every("beat", beat) { app.beat() }
   ui.column(width: :fixed(min(columns, strip_view.max_width)), height: :fill, () => game(app))
@@ -178,15 +179,26 @@ fn help_dialog(edit app: App) {
 fn diary_dialog(edit app: App, selected: MorningsAgo, is_too_small: Bool) {
   ui.dialog("diary", "Diary", width: :fixed(74), gap: 1, () => {
     diary_view.show(app.diary, selected)
-    key_line([("up/down", "select"), ("esc", "close")])
+    key_line([("up/down", "select"), ("enter", "go back to that morning"), ("esc", "close")])
     if ui.is_pressed(:escape) { app.dialog = none }
     if is_too_small { return }
 
     if ui.is_pressed(:char('d')) { app.dialog = none }
+    if ui.is_pressed(:enter) { app.dialog = :go_back(selected) }
     if ui.is_pressed(:up) or ui.is_pressed(:char('k')) { app.dialog = :diary(max(selected - 1, 0)) }
     if ui.is_pressed(:down) or ui.is_pressed(:char('j')) {
       app.dialog = :diary(min(selected + 1, app.diary.mornings.size - 1))
     }
+  })
+}
+
+fn go_back_dialog(edit app: App, ago: MorningsAgo, is_too_small: Bool) {
+  day = wording.day(app.diary.mornings[ago].now)
+  ui.dialog("go back", "Go back to the morning of day {day}?", gap: 1, () => {
+    ui.text("Everything since then will be lost.")
+    key_line([("y", "go back"), ("n", "stay")])
+    if ui.is_pressed(:char('n')) or ui.is_pressed(:escape) { app.dialog = :diary(ago) }
+    if not is_too_small and ui.is_pressed(:char('y')) { app.go_back(ago) }
   })
 }
 

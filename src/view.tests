@@ -7,7 +7,7 @@ import ./floor { Column, Spot }
 import ./greenhouse { worn_out_greenhouse }
 import ./journal { minutes_per_day }
 
-pub type Player { pub app: App, session: ui.Session }
+pub data Player { app: App, session: ui.Session }
 
 pub fn Player.new() -> Player {
   var player = Player { app: App.new(), session: ui.Session.new((80, 24)) }
@@ -165,6 +165,7 @@ fn dialog_after(dialog: Dialog?, key: tui.Key) -> Dialog? {
     (some(:quit), :char('n') | :escape) => none
     (some(:help), :char('?') | :char('q') | :escape) => none
     (some(:diary(_)), :escape) => none
+    (some(:go_back(ago)), :char('n') | :escape) => :diary(ago)
     else => dialog
   }
 }
