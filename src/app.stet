@@ -4,6 +4,7 @@ import ./diary { Diary, MorningsAgo }
 import ./floor { Spot }
 import ./greenhouse { Greenhouse }
 import ./refusal { Refusal }
+import ./save { Save }
 import ./schedule { RobotId, robot_count }
 import ./temperament { Dial }
 
@@ -30,6 +31,21 @@ pub data App {
 pub fn App.new() -> App {
   greenhouse = Greenhouse.new()
   App { greenhouse, diary: Diary.new(greenhouse) }
+}
+
+pub fn App.reopen(take save: Save) -> App {
+  Save { greenhouse, diary, cursor, selected, speed } = take save
+  App { greenhouse, diary, cursor, selected, speed, is_paused: true }
+}
+
+pub fn App.to_save(self) -> Save {
+  Save {
+    greenhouse: @greenhouse,
+    diary: @diary,
+    cursor: @cursor,
+    selected: @selected,
+    speed: @speed,
+  }
 }
 
 pub fn App.is_running(self) -> Bool { not @is_paused and @dialog is none }

@@ -1,5 +1,6 @@
 // A battery that charges more slowly as it fills, and loses capacity as it's used.
 // Energy is counted in joules throughout the program.
+import bytes { Bytes }
 
 pub const new_capacity = 150_000
 
@@ -25,6 +26,8 @@ pub type Capacity = Int where worn_out_capacity <= it <= new_capacity
 
 pub type Battery { pub readonly charge: Size, pub readonly capacity: Capacity }
   claim @charge <= @capacity
+
+pub Battery is Bytes
 
 pub fn Battery.new(percent: Percent, capacity: Capacity = new_capacity) -> Battery {
   Battery { charge: capacity * percent / 100, capacity }

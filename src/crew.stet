@@ -1,4 +1,5 @@
 // The three robots and their book of turns. Each minute they plan, and then they act.
+import bytes { Bytes }
 import ./booking
 import ./chores
 import ./event { Event }
@@ -15,6 +16,8 @@ import ./trade
 
 pub type Crew { pub readonly robots: [Robot; robot_count], pub readonly schedule: Schedule }
   claim rescue.are_tows_valid(@robots)
+
+pub Crew is Bytes
 
 pub fn Crew.new(robots: [Robot; robot_count]) -> Crew {
   require robots.all(robot => robot.state is :free)

@@ -1,4 +1,5 @@
 // The last seven mornings, each as a copy of the whole greenhouse.
+import bytes { Bytes }
 import ./greenhouse { Greenhouse }
 
 const mornings_kept = 7
@@ -10,6 +11,8 @@ pub type MorningsAgo = Int where 0 <= it < mornings_kept
 pub type Diary { pub readonly mornings: List<Frozen<Greenhouse>> }
   claim 1 <= @mornings.size <= mornings_kept
   claim every morning in @mornings { morning.is_morning() }
+
+pub Diary is Bytes
 
 pub fn Diary.new(morning: Greenhouse) -> Diary {
   require morning.is_morning()

@@ -1,9 +1,11 @@
 // The beds that the player has laid out, and the coins that they earn.
+import bytes { Bytes }
 import ./bed { Bed, Chore, Crop, Loss }
 import ./floor { Spot }
 import ./refusal { Refusal }
 
 pub type Garden { pub readonly beds: Map<Spot, Bed>, pub readonly coins: Size }
+pub Garden is Bytes
 
 pub fn Garden.empty(coins: Size) -> Garden { Garden { beds: Map(), coins } }
 

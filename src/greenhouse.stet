@@ -1,4 +1,5 @@
 // The whole simulation, which advances a minute at a time. Nothing in it is random.
+import bytes { Bytes }
 import ./battery { Battery }
 import ./bed { Crop }
 import ./crew { Crew }
@@ -46,6 +47,8 @@ pub type Greenhouse {
             or (robot.state is :free and was.job()?.work is some(:chore(_))))
       }
   }
+
+pub Greenhouse is Bytes
 
 // That's four hours until the gardener is due, and then a tow by each friend. With `tick`'s claim
 // that the minutes count up, this says that a stranded robot always gets home.

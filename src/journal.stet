@@ -1,4 +1,5 @@
 // What has happened lately: the last day, minute by minute, and the latest news.
+import bytes { Bytes }
 import ./event { Event }
 import ./schedule { RobotId, robot_count }
 
@@ -20,6 +21,7 @@ data Entry {
 
 // `best_day` is the most coins that any 24 hours have earned.
 pub type Journal { day: Deque<Entry>, pub readonly news: List<News>, pub readonly best_day: Int }
+pub Journal is Bytes
 
 pub fn Journal.new() -> Journal { Journal { day: Deque(), news: [], best_day: 0 } }
 

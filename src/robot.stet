@@ -1,5 +1,6 @@
 // One robot: what it estimates that a job will cost, which jobs it accepts, and what a minute
 // really costs it. Only this module can give a robot a job.
+import bytes { Bytes }
 import ./battery { Battery }
 import ./bed { Chore }
 import ./floor { Spot, socket }
@@ -47,6 +48,8 @@ pub type Robot {
   claim if @state is :stranded(_) { @spot != socket }
   // A chore is over as soon as its work is done.
   claim if @state is :busy(job) and job.work is :chore(_) { job.minutes_left > 0 }
+
+pub Robot is Bytes
 
 pub fn Robot.new(temperament: Temperament, battery: Battery, spot: Spot = socket) -> Robot {
   Robot { temperament, battery, spot, state: :free }

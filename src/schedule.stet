@@ -1,4 +1,5 @@
 // The book of turns at the socket. Each robot holds one turn at most.
+import bytes { Bytes }
 
 pub const robot_count = 3
 
@@ -15,6 +16,8 @@ pub type Schedule { pub readonly turns: [Turn?; robot_count] }
   claim every a in 0..robot_count {
     every b in 0..robot_count { a == b or are_apart(@turns[a], @turns[b]) }
   }
+
+pub Schedule is Bytes
 
 spec fn are_apart(first: Turn?, second: Turn?) -> Bool {
   a = first else return true

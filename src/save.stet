@@ -1,0 +1,38 @@
+// What's kept of a game, and its bytes: a CRC-32, and then the Save in Stet's binary format.
+import bytes { Bytes }
+import crc
+import ./app { Speed }
+import ./diary { Diary }
+import ./floor { Spot }
+import ./greenhouse { Greenhouse }
+import ./schedule { RobotId }
+
+const checksum_size = 4
+
+pub data Save {
+  greenhouse: Greenhouse,
+  diary: Diary,
+  cursor: Spot,
+  selected: RobotId,
+  speed: Speed,
+}
+
+pub Save is Bytes { is_saved = true }
+
+pub table Flaw | message: LogLine {
+  damaged      | "its save is damaged"
+  unsound      | "its save breaks the game's rules"
+}
+
+pub fn encode(save: Save) -> List<u8> { with_checksum(bytes.encode(save)) }
+
+fn with_checksum(body: [u8]) -> List<u8> { concat([crc.crc32(0, body).be_bytes(), body]) }
+
+pub fn decode(contents: [u8]) -> Save {
+  checksum = contents.be32(0) else fail Flaw.damaged
+  body = contents[checksum_size..]
+  if crc.crc32(0, body) != checksum { fail Flaw.damaged }
+
+  // This tests the claims of each type in the save, such as that no minute is held twice.
+  bytes.try_decode<Save>(body) else fail Flaw.unsound
+}
