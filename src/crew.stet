@@ -35,6 +35,12 @@ pub fn Crew.wants_socket(self, id: RobotId, garden: Garden) -> Bool {
   booking.wants_charge(@robots[id], is_work_waiting) or booking.minutes_to_reserve(@robots[id]) <= 0
 }
 
+pub spec fn Crew.are_chores_at_beds(self, garden: Garden) -> Bool {
+  every id in 0..robot_count {
+    if @robots[id].state is :busy(job) and job.work is :chore(_) { garden.beds.has(job.spot) }
+  }
+}
+
 pub spec fn Crew.has_only_changed(self, id: RobotId, before: Crew) -> Bool {
   every other in 0..robot_count { other == id or @robots[other] == before.robots[other] }
 }

@@ -34,6 +34,8 @@ pub type Greenhouse {
   }
   // Only a friend's tow ever keeps the gardener from a stranded robot.
   claim every id in 0..robot_count { rescue.is_on_time(@crew.robots, id) }
+  // A robot's chore is always at a bed.
+  claim @crew.are_chores_at_beds(@garden)
   // The player's orders can't go around the rules of `tick`. They take no time, book no turn, and
   // don't move a robot, charge it or give it a job. At most they call off its chore.
   claim every pub method except [tick] {

@@ -2,6 +2,7 @@ import ./battery { Capacity, Percent }
 import ./fixtures { garden_with, robot_with }
 import ./floor { Column }
 import ./garden { with_coins }
+import ./soundness
 import ./temperament { Caution, PreferredCharge }
 import ./wording
 
@@ -215,6 +216,9 @@ fn Greenhouse.play(edit self, move: Move) {
 
 fn Greenhouse.tick_and_check(edit self) {
   @tick()
+
+  // A save made now wouldn't be refused.
+  expect soundness.is_playable(self)
   for id, robot in @crew.robots {
     // Two friends may each set out to tow it and fail, before the gardener comes.
     if robot.state is :stranded(minutes) { expect minutes < 6 * 60 }

@@ -1,6 +1,8 @@
 // What has happened lately: the last day, minute by minute, and the latest news.
 import bytes { Bytes }
+import ./bed { Crop }
 import ./event { Event }
+import ./floor
 import ./schedule { RobotId, robot_count }
 
 pub const minutes_per_day = 24 * 60
@@ -74,4 +76,20 @@ pub fn Journal.socket_percent(self) -> Int {
 
 fn Journal.percent_of_day(self, matches: fn(Entry) -> Bool) -> Int {
   if @day.is_empty() { 0 } else { @day.count(matches) * 100 / @day.size }
+}
+
+// Whether a journal that has been read from a save could have been kept before `now`.
+pub fn Journal.is_sound(self, now: Int) -> Bool {
+  @day.size <= minutes_per_day
+    and @day.all(entry => entry.is_sound())
+    and @best_day >= @coins_in_last_day()
+    and @news.all(item => 0 <= item.minute < now)
+}
+
+fn Entry.is_sound(self) -> Bool {
+  @readings.count(reading => reading.activity is :charging) <= 1
+    and @readings.all(reading => 0 <= reading.percent <= 100)
+    and Crop.all.any(crop => 0 <= @coins <= robot_count * crop.worth)
+    and 0 <= @losses <= floor.columns * floor.rows
+    and 0 <= @strandings <= robot_count
 }

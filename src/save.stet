@@ -6,6 +6,7 @@ import ./diary { Diary }
 import ./floor { Spot }
 import ./greenhouse { Greenhouse }
 import ./schedule { RobotId }
+import ./soundness
 
 const checksum_size = 4
 
@@ -34,5 +35,7 @@ pub fn decode(contents: [u8]) -> Save {
   if crc.crc32(0, body) != checksum { fail Flaw.damaged }
 
   // This tests the claims of each type in the save, such as that no minute is held twice.
-  bytes.try_decode<Save>(body) else fail Flaw.unsound
+  save = bytes.try_decode<Save>(body) else fail Flaw.unsound
+  if not soundness.is_sound(save.greenhouse, save.diary) { fail Flaw.unsound }
+  save
 }
