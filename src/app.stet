@@ -5,6 +5,7 @@ import ./floor { Spot }
 import ./greenhouse { Greenhouse }
 import ./refusal { Refusal }
 import ./save { Save }
+import ./save_file { Name, default_name }
 import ./schedule { RobotId, robot_count }
 import ./temperament { Dial }
 
@@ -17,6 +18,7 @@ pub table Speed | minutes_per_beat: Size {
 pub type Dialog = help | quit | diary(selected: MorningsAgo) | go_back(MorningsAgo)
 
 pub data App {
+  name: Name,
   greenhouse: Greenhouse,
   diary: Diary,
   cursor: Spot = Spot { column: 8, row: 3 },
@@ -28,14 +30,14 @@ pub data App {
   refusal: Refusal? = none,
 }
 
-pub fn App.new() -> App {
+pub fn App.new(take name: Name = default_name) -> App {
   greenhouse = Greenhouse.new()
-  App { greenhouse, diary: Diary.new(greenhouse) }
+  App { name, greenhouse, diary: Diary.new(greenhouse) }
 }
 
-pub fn App.reopen(take save: Save) -> App {
+pub fn App.reopen(take name: Name, take save: Save) -> App {
   Save { greenhouse, diary, cursor, selected, speed } = take save
-  App { greenhouse, diary, cursor, selected, speed, is_paused: true }
+  App { name, greenhouse, diary, cursor, selected, speed, is_paused: true }
 }
 
 pub fn App.to_save(self) -> Save {

@@ -1,26 +1,39 @@
-// robots
+// robots [GARDEN]
 //
-// Runs the greenhouse on the terminal until the player quits.
+// Opens a garden, and runs it on the terminal until the player quits.
 import cli
 import io
 import screen_io { ScreenIo }
 import terminal
 import extra/term_ui as ui
 import ./app { App }
+import ./save_file { Name, SaveFile, default_name }
 import ./view
 
 // Look after three greenhouse robots that share one socket. Press ? in the game for help.
-data Options is cli.Cli {}
+data Options {
+  garden: Name = default_name,  // the garden to open or begin
+}
+
+Options is cli.Cli { garden as "GARDEN" }
 
 // How long the program has to finish after a signal such as SIGTERM.
 const time_to_stop = 5s
 
-// Takes over the terminal, runs the view until it ends, and then puts the terminal back.
-fn run_on_screen(edit app: App) -> ui.Ending {
+// Runs the view until it ends, however that happens, and then saves.
+fn play(edit app: App, file: SaveFile) -> ui.Ending {
+  ending = ui.run(edit app, (edit draft, edit provider) => with ui.View = edit provider {
+    view.show(edit draft)
+  })
+
+  as_cleanup(() => file.write(app.to_save()))
+  ending
+}
+
+// Takes over the terminal for the game, and then puts it back.
+fn run_on_screen(edit app: App, file: SaveFile) -> ui.Ending {
   (ending, received) = terminal.full_screen(time_to_stop, screen => with ScreenIo = screen.io() {
-    ui.run(edit app, (edit draft, edit provider) => with ui.View = edit provider {
-      view.show(edit draft)
-    })
+    play(edit app, file)
   })
 
   // If a signal stopped the program, it exits by that signal once main has returned.
@@ -29,9 +42,13 @@ fn run_on_screen(edit app: App) -> ui.Ending {
 }
 
 fn main() -> u8 {
-  _ = cli.read<Options>("robots") catch e { return cli.report(e) }
-  var app = App.new()
-  ending = run_on_screen(edit app) catch e {
+  name = cli.read<Options>("robots").garden catch e { return cli.report(e) }
+  (file, saved) = save_file.open(name) catch e {
+    return io.report(1, "robots: can't open the garden {name}: {e}")
+  }
+
+  var app = if saved is some(save) { App.reopen(name, save) } else { App.new(name) }
+  ending = run_on_screen(edit app, file) catch e {
     return io.report(1, "robots: can't use the terminal: {e}")
   }
 

@@ -25,6 +25,10 @@ pub table Flaw | message: LogLine {
   unsound      | "its save breaks the game's rules"
 }
 
+pub Flaw is Shown {
+  fn text(self) -> LogLine { @message }
+}
+
 pub fn encode(save: Save) -> List<u8> { with_checksum(bytes.encode(save)) }
 
 fn with_checksum(body: [u8]) -> List<u8> { concat([crc.crc32(0, body).be_bytes(), body]) }

@@ -14,7 +14,7 @@ test "a garden reopens as it was left, but paused, and plays on as it would have
   var app = App.new()
   give(edit app, earlier)
   (app.speed, app.dialog) = (speed, :quit)
-  var reopened = App.reopen(decode(encode(app.to_save())))
+  var reopened = App.reopen(app.name, decode(encode(app.to_save())))
   expect reopened == App { ..app, is_paused: true, dialog: none, refusal: none }
 
   (app.speed, reopened.speed) = (:normal, :normal)
@@ -89,7 +89,7 @@ fn RawGreenhouse.arrange(edit self) {
   @crew.robots[0].state = :busy(Job.chore(:weed, a_bed))
 }
 
-type Breach =
+pub type Breach =
   | minute_held_twice
   | chore_with_no_bed
   | chore_shared
@@ -131,6 +131,13 @@ fn RawGreenhouse.commit(edit self, breach: Breach) {
     :best_too_low => @journal.best_day = each(-1, 95)
     :news_from_the_future => @journal.news[0].minute = @now
   }
+}
+
+pub fn forged_with(breach: Breach) -> List<u8> {
+  var raw = second_morning()
+  raw.greenhouse.arrange()
+  raw.greenhouse.commit(breach)
+  forged(raw)
 }
 
 test "an otherwise sound save is refused if its garden or a morning breaks a rule" {

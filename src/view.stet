@@ -204,7 +204,7 @@ fn go_back_dialog(edit app: App, ago: MorningsAgo, is_too_small: Bool) {
 
 fn quit_dialog(edit app: App) {
   ui.dialog("quit", "Leave the greenhouse?", gap: 1, () => {
-    ui.text("This garden won't be saved.")
+    ui.text("The garden {app.name} will be saved.")
     key_line([("y", "leave"), ("n", "stay")])
     if ui.is_pressed(:char('y')) { ui.quit() }
     if ui.is_pressed(:char('n')) or ui.is_pressed(:escape) { app.dialog = none }

@@ -468,7 +468,7 @@ test "the help explains the rank, too far and the soil, and still has room for i
 
 test "quitting has to be confirmed" {
   var player = Player.new()
-  expect player.press("q").contains("won't be saved")
+  expect player.press("q").contains("The garden home will be saved.")
   expect player.watch(5).contains("Day 1 06:00")
   _ = player.press("ny")
   expect not player.session.has_quit()

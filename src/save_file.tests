@@ -1,0 +1,195 @@
+// These run the real main, again and again, on one simulated machine.
+import extra/tui
+import server/scenarios {
+  HostProcess, becomes_true, main_host, read_file_bytes, run_command, start_command, wait,
+  write_file,
+}
+import ./app { App, at, run_to }
+import ./diary_view { day_3, day_9, rows_on }
+import ./main
+
+with scenarios
+
+const gardens = "/home/ann/.local/state/three-robots"
+const home_save = "{gardens}/home.garden"
+
+fn on_machine(scene: fn()) {
+  scenarios.run(main.main, autostart: false, settings: ["HOME=/home/ann"], scene)
+}
+
+// A running game, and a terminal emulator that has been given the first `seen` bytes of its output.
+type Window { game: HostProcess, pane: tui.Pane, seen: Size = 0 }
+
+fn Window.new(arguments: Str = "") -> Window {
+  game = start_command(arguments, has_terminal: true)
+  var window = Window { game, pane: tui.Pane.new(80, 24, 0) }
+  _ = window.wait_for("q quit")
+  window
+}
+
+fn Window.screen(edit self) -> Text {
+  output = @game.terminal_output()
+  _ = @pane.push(output.bytes[@seen..])
+  @seen = output.size
+  @pane.frame(0).text()
+}
+
+fn Window.wait_for(edit self, words: Str) -> Text {
+  for _ in 0..600 {
+    if @screen().contains(words) { break }
+    wait(100ms)
+  }
+
+  expect @screen().contains(words)
+  @screen()
+}
+
+fn Window.press(edit self, keys: Str) -> Text {
+  @game.type_text(keys)
+  wait(100ms)
+  @screen()
+}
+
+type Exit = quit | ctrl_c | sigterm | hang_up | end_of_input | sigkill
+
+// Returns the exit code.
+fn Window.leave(self, exit: Exit) -> Int {
+  match exit {
+    :quit => @game.type_text("qy")
+    :ctrl_c => @game.type_text("\x03")
+    :sigterm => @game.signal(:term)
+    :hang_up => @game.signal(:hup)
+    :end_of_input => @game.close_input()
+    :sigkill => @game.signal(:kill)
+  }
+
+  @game.wait_for_exit(10s) else panic("it didn't exit")
+}
+
+const saving_exits = [Exit.quit, :ctrl_c, :sigterm, :hang_up, :end_of_input]
+
+// Saves a game that was played outside the scene, which is much quicker.
+fn install(app: App) {
+  write_file("{gardens}/{app.name}.garden", save.encode(app.to_save()))
+}
+
+fn files() -> List<Text> { main_host().edit_disk(disk => disk.files.keys()).sorted() }
+
+test "a garden is saved however it's left, on a terminal of any size" {
+  on_machine(() => {
+    var window = Window.new()
+    _ = window.wait_for("06:03")
+    before = window.press("2l\tCf ")
+    window.game.resize(each(80, 60), 24)
+    _ = window.leave(each(saving_exits))
+    wait(1h)
+
+    var reopened = Window.new("home")
+    wait(1s)
+    expect reopened.screen() == before
+    expect files() == [home_save, "{gardens}/home.lock"]
+  })
+}
+
+test "a garden that's left in the middle of a rescue carries on with it, and has its diary" {
+  set_time_limit(120s)
+  var app = App.new("plot2")
+  run_to(edit app, at(9, 1, 57))
+  on_machine(() => {
+    install(app)
+    var window = Window.new("plot2")
+    before = window.press("jl\t\t")
+    for words in ["Day 9 01:57", "PAUSED", "▸Clover"] { expect before.contains(words) }
+    expect before.lines().any(line => line.starts_with(" Basil") and line.contains("Acorn"))
+    for exit in saving_exits {
+      _ = window.leave(exit)
+      window = Window.new("plot2")
+      expect window.screen() == before
+    }
+
+    _ = window.press(" ")
+    _ = window.wait_for("Day 9 01:59  Basil towed Acorn home.")
+    _ = window.press("ff")
+    _ = window.wait_for("warm day")
+    rows = rows_on(window.press("d"))
+    expect rows.map(row => row.first_bytes(1)).join("") == "9876543" and rows[0] == day_9
+    expect rows_on(window.press("jjjjjj\ryd")) == [day_3]
+
+    var other = Window.new()
+    expect other.screen().starts_with("Day 1 06:00  warm day  speed ×1")
+  })
+}
+
+fn expect_refused(reason: Str) {
+  before = read_file_bytes(home_save)
+  refusal = run_command("")
+  expect refusal.exit_code == 1 and refusal.stdout == ""
+  expect refusal.stderr == "robots: can't open the garden home: {reason}\n"
+  expect read_file_bytes(home_save) == before
+}
+
+test "a garden is refused while it's open in another game, and others aren't" {
+  on_machine(() => {
+    window = Window.new()
+    expect_refused("it's open in another game")
+    expect Window.new("plot2").leave(:quit) == 0
+    _ = window.leave(each(Exit.quit, :sigkill))
+    expect Window.new().leave(:quit) == 0
+  })
+}
+
+test "of three games that start on a garden at once, just one gets it" {
+  on_machine(() => {
+    exit_codes = simulate(only: [], () => {
+      games = [0, 1, 2].map(_ => start_command("", has_terminal: true))
+      games.filter_map(game => game.wait_for_exit(5s))
+    })
+
+    expect exit_codes == [1, 1]
+  })
+}
+
+test "a damaged save is refused, and left as it was" {
+  on_machine(() => {
+    var contents = save.encode(App.new().to_save())
+    match each("empty", "half", "changed") {
+      "empty" => contents.clear()
+      "half" => contents.truncate(contents.size / 2)
+      else => contents[100] ^= 1
+    }
+
+    write_file(home_save, contents)
+    expect_refused("its save is damaged")
+  })
+}
+
+test "a save that breaks a rule is refused, and left as it was" {
+  on_machine(() => {
+    write_file(home_save, save.forged_with(each(:minute_held_twice, :chore_with_no_bed)))
+    expect_refused("its save breaks the game's rules")
+  })
+}
+
+test "a save that can't be read is refused, and left as it was" {
+  on_machine(() => {
+    install(App.new())
+    main_host().edit_disk(disk => disk.denied.push(home_save))
+    expect_refused("\"{home_save}\": access is denied")
+  })
+}
+
+test "a bad name exits with 2, and makes no file" {
+  on_machine(() => {
+    name = each("../x", "Home", "abcdefghijklmnopqrstu", "''", "a.b", "é", "one two")
+    expect run_command(name, has_terminal: true).exit_code == 2
+    expect files().is_empty()
+  })
+}
+
+test "a name can be 1 to 20 letters and digits, and XDG_STATE_HOME comes before HOME" {
+  on_machine(() => {
+    name = each("0", "help", "abcdefghijklmnopqz09")
+    expect Window.new("XDG_STATE_HOME=/state {name}").leave(:quit) == 0
+    expect files() == ["/state/three-robots/{name}.garden", "/state/three-robots/{name}.lock"]
+  })
+}
