@@ -28,6 +28,10 @@ pub data App {
   dialog: Dialog? = none,
   // Why the player's last order wasn't carried out, for as long as that reason holds.
   refusal: Refusal? = none,
+  // What main is to save next. It's a copy, since a beat may run on past 06:00.
+  due_save: Save? = none,
+  // Why the latest save failed, if it did.
+  save_failure: Text? = none,
 }
 
 pub fn App.new(take name: Name = default_name) -> App {
@@ -55,7 +59,10 @@ pub fn App.is_running(self) -> Bool { not @is_paused and @dialog is none }
 pub fn App.beat(edit self) {
   for _ in 0..@speed.minutes_per_beat {
     @greenhouse.tick()
-    if @greenhouse.is_morning() { @diary.add(@greenhouse) }
+    if @greenhouse.is_morning() {
+      @diary.add(@greenhouse)
+      @due_save = @to_save()
+    }
   }
 
   if @refusal is some(reason) and @has_lapsed(reason) { @refusal = none }
@@ -108,4 +115,5 @@ pub fn App.go_back(edit self, ago: MorningsAgo) {
   @greenhouse = @diary.turn_back(ago)
   @greenhouse.raise_best_day(best_day)
   (@is_paused, @dialog, @refusal) = (true, none, none)
+  @due_save = @to_save()
 }

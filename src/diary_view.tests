@@ -141,7 +141,7 @@ test "going back keeps the cursor, the selected robot and the speed, and clears 
   expect player.press("jl\tfx").contains("no bed here")
   before = player.app
   expect not player.press("d\ry").contains("no bed here")
-  expect player.app == App { ..before, is_paused: true, refusal: none }
+  expect player.app == App { ..before, is_paused: true, refusal: none, due_save: before.to_save() }
 }
 
 test "y doesn't go back while the terminal is too small" {

@@ -4,9 +4,11 @@
 import cli
 import io
 import screen_io { ScreenIo }
+import system
 import terminal
 import extra/term_ui as ui
 import ./app { App }
+import ./save { Save }
 import ./save_file { Name, SaveFile, default_name }
 import ./view
 
@@ -20,13 +22,22 @@ Options is cli.Cli { garden as "GARDEN" }
 // How long the program has to finish after a signal such as SIGTERM.
 const time_to_stop = 5s
 
-// Runs the view until it ends, however that happens, and then saves.
+// Returns why it failed, if it did.
+fn try_save(file: SaveFile, save: Save) -> Text? {
+  file.write(save) catch e { return "{e}" }
+  none
+}
+
+// Runs the view until it ends, however that happens. The first save finds out if saving works.
 fn play(edit app: App, file: SaveFile) -> ui.Ending {
+  app.save_failure = try_save(file, app.to_save())
   ending = ui.run(edit app, (edit draft, edit provider) => with ui.View = edit provider {
+    // This runs again after each key or beat, so a morning is saved before it's drawn.
+    if draft.due_save.take() is some(save) { draft.save_failure = try_save(file, save) }
     view.show(edit draft)
   })
 
-  as_cleanup(() => file.write(app.to_save()))
+  app.save_failure = as_cleanup(() => try_save(file, app.to_save()))
   ending
 }
 
@@ -52,8 +63,12 @@ fn main() -> u8 {
     return io.report(1, "robots: can't use the terminal: {e}")
   }
 
+  if app.save_failure is some(reason) {
+    Log.line("robots: the garden {name} wasn't saved: {system.unquoted_line(reason)}")
+  }
+
   match ending {
-    :quit => 0
+    :quit => if app.save_failure is none { 0 } else { 1 }
     :interrupted => 130  // as a shell reports Ctrl-C
   }
 }

@@ -1,12 +1,14 @@
 // These run the real main, again and again, on one simulated machine.
 import extra/tui
 import server/scenarios {
-  HostProcess, becomes_true, main_host, read_file_bytes, run_command, start_command, wait,
-  write_file,
+  HostProcess, becomes_true, main_host, read_file_bytes, run_command, set_disk_fault, start_command,
+  wait, write_file,
 }
 import ./app { App, at, run_to }
-import ./diary_view { day_3, day_9, rows_on }
+import ./diary_view { day_1, day_2, day_3, day_9, rows_on }
 import ./main
+import ./view { make_timid }
+import ./wording { save_warning }
 
 with scenarios
 
@@ -191,5 +193,124 @@ test "a name can be 1 to 20 letters and digits, and XDG_STATE_HOME comes before 
     name = each("0", "help", "abcdefghijklmnopqz09")
     expect Window.new("XDG_STATE_HOME=/state {name}").leave(:quit) == 0
     expect files() == ["/state/three-robots/{name}.garden", "/state/three-robots/{name}.lock"]
+  })
+}
+
+// Opens the garden at home, having run it untouched to this minute.
+fn Window.open_at(minute: Int) -> Window {
+  var app = App.new()
+  run_to(edit app, minute)
+  install(app)
+  Window.new()
+}
+
+fn Window.kill_and_reopen(edit self) -> Text {
+  _ = @leave(:sigkill)
+  self = Window.new()
+  @screen()
+}
+
+test "a new garden is saved as it starts" {
+  on_machine(() => {
+    var window = Window.new()
+    expect window.press("2").contains("15 coins")
+    screen = window.kill_and_reopen()
+    expect screen.starts_with("Day 1 06:00  warm day  PAUSED") and screen.contains("30 coins")
+  })
+}
+
+test "a game that's killed reopens at 06:00 exactly, at any speed" {
+  on_machine(() => {
+    var window = Window.open_at(at(2, 5, 55))
+    _ = window.press(each(" ", "f ", "ff "))
+    _ = window.wait_for("Day 2 06:11")
+    _ = window.press(" dj\r")
+    window.game.resize(79, 24)
+    _ = window.wait_for("needs 80 columns")
+    _ = window.press("y")
+
+    screen = window.kill_and_reopen()
+    expect screen.starts_with("Day 2 06:00  warm day  PAUSED") and screen.contains("126 coins")
+    expect rows_on(window.press("d")) == [day_2, day_1]
+  })
+}
+
+test "going back is saved at once, with the best 24 hours that it kept" {
+  var app = App.new()
+  app.lay(:tomato)
+  app.move_cursor(1, 0)
+  app.lay(:tomato)
+  run_to(edit app, at(3, 6))
+  on_machine(() => {
+    install(app)
+    var window = Window.new()
+    screen = window.press("djj\ry")
+    expect screen.contains("Kitchen garden  30 coins") and screen.contains("best 132")
+    expect window.kill_and_reopen() == screen
+    expect rows_on(window.press("d")) == [day_1]
+  })
+}
+
+// Returns a timid crew's garden on day 3, whose disk has been full since just after 06:00 on day 2.
+fn window_with_full_disk() -> Window {
+  var window = Window.open_at(at(2, 5, 59))
+  _ = window.press(" ")
+  _ = window.wait_for("Day 2 06:01")
+  set_disk_fault(:full)
+  expect not window.press(make_timid.repeat(3) + "ff").contains(save_warning)
+  expect window.wait_for(save_warning).starts_with("Day 3 06:")
+  window
+}
+
+test "if saving fails, it warns, play goes on, leaving says so, and the old save stays" {
+  set_time_limit(120s)
+  on_machine(() => {
+    var window = window_with_full_disk()
+    screen = window.wait_for("Day 3 07:")
+    for words in [save_warning, wording.too_far_warning(10), "b battery (90)", "q quit"] {
+      expect screen.contains(words)
+    }
+
+    expect screen.contains(" Socket ") and not screen.contains("…")
+    question = window.press("q")
+    expect question.contains("│ The last save failed.") and question.contains("The garden home")
+
+    (keys, exit_code) = each(("y", 1), ("\x03", 130))
+    window.game.type_text(keys)
+    expect window.game.wait_for_exit(10s) == exit_code
+    expect window.game.stderr().starts_with("robots: the garden home wasn't saved: ")
+
+    window = Window.new()
+    expect window.screen().starts_with("Day 2 06:00") and window.screen().contains(save_warning)
+  })
+}
+
+test "the warning about saving goes with the next save that works" {
+  set_time_limit(120s)
+  on_machine(() => {
+    var window = window_with_full_disk()
+    set_disk_fault(:ok)
+    expect window.wait_for("Day 4 05:").contains(save_warning)
+    expect not window.wait_for("Day 4 06:").contains(save_warning)
+    expect window.leave(:quit) == 0 and window.game.stderr() == ""
+  })
+}
+
+test "a kill, a power cut or a bad disk at any moment leaves a whole save, which opens" {
+  set_time_limit(120s)
+  var app = App.new()
+  app.lay(:tomato)
+  opened = app
+  app.go_back(0)
+  gone_back = app
+  app.lay(:lettuce)
+  saves = [opened, gone_back, app].map(game => save.encode(game.to_save()))
+
+  on_machine(() => {
+    install(opened)
+    result = simulate(() => run_command("", input: "d\ry1qy", has_terminal: true))
+    contents = read_file_bytes(home_save) else panic("the save is gone")
+    expect saves.has(contents) and (result.exit_code != 0 or contents == saves[2])
+    expect Window.new().leave(:quit) == 0
   })
 }

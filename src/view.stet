@@ -76,6 +76,7 @@ fn game(app: App) {
     height: :fixed(strip_view.height),
     (edit frame) => strip_view.draw(edit frame, app.greenhouse),
   )
+  if app.save_failure is not none { ui.label(" {wording.save_warning}", style: palette.alarm) }
   warning(app.greenhouse)
   news(app.greenhouse.journal.news)
   key_line([
@@ -204,7 +205,13 @@ fn go_back_dialog(edit app: App, ago: MorningsAgo, is_too_small: Bool) {
 
 fn quit_dialog(edit app: App) {
   ui.dialog("quit", "Leave the greenhouse?", gap: 1, () => {
-    ui.text("The garden {app.name} will be saved.")
+    if app.save_failure is none {
+      ui.text("The garden {app.name} will be saved.")
+    } else {
+      ui.text("The last save failed.", style: palette.alarm)
+      ui.text("The garden {app.name} will be saved only if one more try works.")
+    }
+
     key_line([("y", "leave"), ("n", "stay")])
     if ui.is_pressed(:char('y')) { ui.quit() }
     if ui.is_pressed(:char('n')) or ui.is_pressed(:escape) { app.dialog = none }

@@ -73,6 +73,9 @@ fn bed_report(planted: Bed, is_too_far: Bool) -> Text {
   report
 }
 
+pub const save_warning =
+  "The last save failed. The game tries again each morning, and when you leave."
+
 pub fn too_far_warning(beds: Size) -> Text {
   subject = beds.with_noun("bed is", "beds are")
   "{subject} too far: try less caution, more preferred charge or a new battery."
