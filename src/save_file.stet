@@ -12,22 +12,54 @@ pub const default_name: Name = "home"
 
 pub table Obstacle | message: LogLine {
   in_use           | "it's open in another game"
+  saved_elsewhere  | "another game has saved it since this one began"
 }
 
 pub Obstacle is Shown {
   fn text(self) -> LogLine { @message }
 }
 
-pub type SaveFile { name: Name, lock: io.Lock }
+// The lock may only be had partway through a game, by a save in the view's task.
+pub shared port HeldLock = LockHolder { is_held, hold }
+default HeldLock = LockHolder {}
+
+pub type LockHolder { lock: io.Lock? = none }
+
+pub fn LockHolder.is_held(self) -> Bool { @lock is not none }
+
+pub fn LockHolder.hold(edit self, take lock: io.Lock) { @lock = lock }
+
+pub type SaveFile { name: Name, contents_when_opened: List<u8>? }
 
 // Returns the file, and what was saved in it unless the name is unused.
 pub fn open(take name: Name) -> (SaveFile, Save?) {
-  lock = try_lock(name) else fail Obstacle.in_use
-  saved = if read(name) is some(contents) { save.decode(contents) } else { none }
-  (SaveFile { name, lock }, saved)
+  // With nowhere to put a lock, play goes on. Each save tries again, and says why it can't.
+  {
+    HeldLock.hold(try_lock(name) else fail Obstacle.in_use)
+  } catch io.Error(_) | settings.Invalid(_) {}
+
+  contents = read(name)
+  saved = if contents is some(found) { save.decode(found) } else { none }
+  (SaveFile { name, contents_when_opened: contents }, saved)
 }
 
-pub fn SaveFile.write(self, game: Save) { io.save(path(@name), save.encode(game)) }
+pub fn SaveFile.write(self, game: Save) {
+  contents = save.encode(game)
+  _ = save.decode(contents)  // One that wouldn't open mustn't replace one that does.
+  @ensure_locked()
+  io.save(path(@name), contents)
+}
+
+// Even a game that has the lock tries for it, in case the folder has been removed in the meantime.
+fn SaveFile.ensure_locked(self) {
+  new_lock = try_lock(@name)
+  if not HeldLock.is_held() {
+    if new_lock is none { fail Obstacle.in_use }
+    if read(@name) != @contents_when_opened { fail Obstacle.saved_elsewhere }
+  }
+
+  if take new_lock is some(lock) { HeldLock.hold(lock) }
+}
 
 // Returns none if it's locked already.
 fn try_lock(name: Name) -> io.Lock? {
@@ -35,8 +67,11 @@ fn try_lock(name: Name) -> io.Lock? {
   io.lock("{folder()}/{name}.lock", 0s) catch io.Error { reason: :busy, .. } { none }
 }
 
+// Returns none if there's no save, or no place where one could be.
 fn read(name: Name) -> List<u8>? {
-  io.read(path(name)) catch io.Error { reason: :missing, .. } { none }
+  io.read(path(name)) catch io.Error { reason: :missing | :not_folder, .. } | settings.Invalid(_) {
+    none
+  }
 }
 
 fn path(name: Name) -> Path { "{folder()}/{name}.garden" }

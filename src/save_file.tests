@@ -314,3 +314,51 @@ test "a kill, a power cut or a bad disk at any moment leaves a whole save, which
     expect Window.new().leave(:quit) == 0
   })
 }
+
+test "with nowhere to save, it plays with a warning, and y exits with 1" {
+  scenarios.run(main.main, autostart: false, files: [("/a_file", "")], () => {
+    var window = Window.new(each("", "HOME=/a_file"))
+    expect window.screen().contains(save_warning)
+    _ = window.wait_for("06:05")
+    expect window.leave(:quit) == 1
+    expect window.game.stderr().starts_with("robots: the garden home wasn't saved: ")
+    expect files() == ["/a_file"]
+  })
+}
+
+// Returns a game that started while it couldn't lock its garden, which it now could.
+fn window_without_lock() -> Window {
+  main_host().edit_disk(disk => disk.denied.push("{gardens}/home.lock"))
+  var window = Window.new()
+  expect window.press(" 2").contains(save_warning)
+  main_host().edit_disk(disk => disk.denied.clear())
+  window
+}
+
+test "a game that couldn't lock its garden does so with its next save" {
+  on_machine(() => {
+    var window = window_without_lock()
+    expect not window.press("d\ry").contains(save_warning)
+    expect_refused("it's open in another game")
+    expect window.leave(:quit) == 0
+  })
+}
+
+test "a game that couldn't lock its garden never saves over another game's" {
+  on_machine(() => {
+    first = window_without_lock()
+    second = Window.new()
+    if each(true, false) { expect second.leave(:quit) == 0 }
+    before = read_file_bytes(home_save)
+    expect first.leave(:quit) == 1 and read_file_bytes(home_save) == before
+  })
+}
+
+test "a game whose files are removed makes them again with its next save" {
+  on_machine(() => {
+    var window = Window.new()
+    main_host().run_function(() => io.remove_tree("/home/ann/.local/state/three-robots"))
+    expect not window.press("d\ry").contains(save_warning) and files().has(home_save)
+    expect_refused("it's open in another game")
+  })
+}
