@@ -3,6 +3,7 @@ import ./bed { Crop }
 import ./diary { Diary, MorningsAgo }
 import ./floor { Spot }
 import ./greenhouse { Greenhouse }
+import ./help { Page }
 import ./refusal { Refusal }
 import ./save { Save }
 import ./save_file { Name, default_name }
@@ -15,7 +16,7 @@ pub table Speed | minutes_per_beat: Size {
   fastest       | 16
 }
 
-pub type Dialog = help | quit | diary(selected: MorningsAgo) | go_back(MorningsAgo)
+pub type Dialog = help(Page) | quit | diary(selected: MorningsAgo) | go_back(MorningsAgo)
 
 pub data App {
   name: Name,

@@ -1,7 +1,21 @@
-// The page that explains the game.
+// The pages that explain the game.
 import ./battery { deep_percent }
+import ./bed { Crop }
 
-pub const text = """
+pub type Page = first | second
+
+pub fn text(page: Page) -> Text {
+  match page {
+    :first => basics
+    :second => "{Crop.all.map(crop_line).join("\n")}\n\n{diary_and_saving}"
+  }
+}
+
+fn crop_line(crop: Crop) -> Text {
+  "A {crop.name} is worth {crop.worth} coins, and grows in {crop.growing_minutes / 60} hours."
+}
+
+const basics = """
   Your best 24 hours earn your rank. Better crops grow farther from the
   wall, but too many beds leave them all thirsty. Digging refunds a bed.
 
@@ -21,4 +35,14 @@ pub const text = """
   Strip  ▁▃▅▇ charge so far   × stranded   ░▒ booked   · socket free
 
   Everyone waiting? Prefer less charge. Socket idle? Lay more beds in reach.
+  """
+
+const diary_and_saving = """
+  Diary   Press d to compare the last seven mornings. Each is the garden
+          as it was at 06:00. Select one and press Enter to go back to it.
+          Everything since is lost, except your best 24 hours and rank.
+
+  Saving  The garden is saved each morning, when you go back and when you
+          leave. It reopens paused, just as you left it. To keep another
+          garden, start the game with a name after it, such as plot2.
   """

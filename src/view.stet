@@ -35,7 +35,7 @@ pub fn show(edit app: App) {
   if ui.is_pressed(:char('q')) { app.dialog = :quit }
 
   match app.dialog {
-    some(:help) => help_dialog(edit app)
+    some(:help(page)) => help_dialog(edit app, page, is_too_small)
     some(:quit) => quit_dialog(edit app)
     some(:diary(selected)) => diary_dialog(edit app, selected, is_too_small)
     some(:go_back(ago)) => go_back_dialog(edit app, ago, is_too_small)
@@ -53,7 +53,7 @@ fn play(edit app: App, columns: Size) {
   if ui.is_pressed(:char(' ')) { app.is_paused = not app.is_paused }
   if ui.is_pressed(:char('f')) { app.change_speed() }
   if ui.is_pressed(:char('d')) { app.dialog = :diary(0) }
-  if ui.is_pressed(:char('?')) { app.dialog = :help }
+  if ui.is_pressed(:char('?')) { app.dialog = :help(:first) }
 }
 
 fn game(app: App) {
@@ -167,10 +167,16 @@ table dial_keys(dial: Dial) -> (Char, Char) {
   :preferred_charge => ('p', 'P')
 }
 
-fn help_dialog(edit app: App) {
+fn help_dialog(edit app: App, page: help.Page, is_too_small: Bool) {
+  (other_page, other_title) = match page {
+    :first => (help.Page.second, "crops, the diary and saving")
+    :second => (help.Page.first, "first page")
+  }
+
   ui.dialog("help", "Three Robots and One Socket", width: :fixed(78), gap: 1, () => {
-    ui.text(help.text)
-    key_line([("esc", "back to the greenhouse")])
+    ui.text(help.text(page))
+    key_line([("space", other_title), ("esc", "back to the greenhouse")])
+    if not is_too_small and ui.is_pressed(:char(' ')) { app.dialog = :help(other_page) }
     if ui.is_pressed(:escape) or ui.is_pressed(:char('?')) or ui.is_pressed(:char('q')) {
       app.dialog = none
     }

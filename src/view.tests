@@ -163,7 +163,7 @@ fn dialog_after(dialog: Dialog?, key: tui.Key) -> Dialog? {
   match (dialog, key) {
     (none, :char('q')) => :quit
     (some(:quit), :char('n') | :escape) => none
-    (some(:help), :char('?') | :char('q') | :escape) => none
+    (some(:help(_)), :char('?') | :char('q') | :escape) => none
     (some(:diary(_)), :escape) => none
     (some(:go_back(ago)), :char('n') | :escape) => :diary(ago)
     else => dialog
@@ -451,8 +451,9 @@ test "on a timid crew's second afternoon, the screen tells all that has gone wro
 
 test "the help fits on the screen, and holds the clock and the keys" {
   var player = Player.new()
-  screen = player.press("?2")
-  expect help.text.lines().all(line => screen.contains(line))
+  (keys, page) = each(("?2", help.Page.first), ("? 2", help.Page.second), ("?  ", help.Page.first))
+  screen = player.press(keys)
+  expect help.text(page).lines().all(line => screen.contains(line))
   _ = player.watch(5)
   after = player.press("\x1b")
   expect after.contains("Day 1 06:00") and after.contains("30 coins") and player.app.dialog is none
@@ -462,6 +463,32 @@ test "the help explains the rank, too far and the soil, and still has room for i
   var player = Player.new()
   screen = player.press("?")
   for words in ["best 24 hours earn your rank", "Too far  ", "Soil   blue", "esc back"] {
+    expect screen.contains(words)
+  }
+}
+
+test "the help's second page gives each crop's worth and time, and explains the diary and saving" {
+  var player = Player.new()
+  expect player.press("?").contains("space crops, the diary and saving")
+  screen = player.press(" ")
+  lines = [
+    "A lettuce is worth 2 coins, and grows in 8 hours.",
+    "A tomato is worth 6 coins, and grows in 10 hours.",
+    "A melon is worth 16 coins, and grows in 13 hours.",
+    "Diary   ",
+    "Saving  ",
+    "esc back to the greenhouse",
+  ]
+  for line in lines { expect screen.contains(line) }
+}
+
+test "the question on leaving is whole, with the longest name" {
+  var player = Player.new()
+  player.app.name = "w".repeat(20)
+  expect player.press("q").contains("The garden {player.app.name} will be saved.")
+  player.app.save_failure = "the disk is full"
+  screen = player.screen()
+  for words in ["│ The last save failed.", "w".repeat(20), "one more try works.", "y leave"] {
     expect screen.contains(words)
   }
 }
