@@ -1,11 +1,13 @@
 // Types into the built program, PROGRAM, on a terminal of its own, and checks what it draws.
 //
 // It lays a bed on every tile, which is the largest garden there can be, and runs it at top speed.
-// Then it puts beds out of reach, and tries to dig one up while the terminal is too small.
+// Then it puts beds out of reach, and tries to dig one up while the terminal is too small. Last,
+// it reopens that garden after q, SIGTERM, SIGHUP and SIGKILL.
 import exec
 import net
 import settings
 import tasks
+import unix
 import extra/tui
 
 // Plays the program's output on `screen`, which is a terminal emulator, until that shows `text`.
@@ -26,18 +28,32 @@ fn resize(terminal: net.Conn, columns: Int, rows: Int) {
   if Exec.resize(terminal, rows, columns) is not :done { panic("it can't be resized") }
 }
 
-fn main() {
+// Starts a game, whose gardens go in the script's own folder.
+fn start() -> exec.Child {
   program = settings.program("PROGRAM") else panic("PROGRAM isn't set")
   options = exec.Start {
     input: :terminal,
     output: :terminal,
+    error: :terminal,
     rows: 24,
     columns: 80,
+    settings: [exec.EnvVar { name: "XDG_STATE_HOME", value: "state" }],
     input_permit: exec.any_input(),
   }
 
-  // To pass arguments, write "{program} ARG" in place of `program`.
   :started(child) = exec.start(program, options) else panic("it didn't start")
+  child
+}
+
+// Reads to the end, since it can't end while the terminal's buffer is full.
+fn finish(child: exec.Child) -> exec.StopResult {
+  terminal = Exec.stream(child, :input) else panic("it has no terminal")
+  while tasks.limit_waits(10s, () => terminal.next()) is not none {}
+  exec.wait_for_end(child)
+}
+
+fn play_largest_garden() {
+  child = start()
   terminal = Exec.stream(child, :input) else panic("it has no terminal")
   var screen = tui.Pane.new(80, 24, 0)
   wait_for(terminal, edit screen, "30 coins")
@@ -64,8 +80,43 @@ fn main() {
   wait_for(terminal, edit screen, "A lettuce bed")
 
   terminal.add("y".bytes)
+  if finish(child) is not :exited(0) { panic("it didn't end cleanly") }
+}
 
-  // Read to the end, since it can't end while the terminal's buffer is full.
-  while tasks.limit_waits(10s, () => terminal.next()) is not none {}
-  if not exec.wait_for_end(child) is :exited(0) { panic("it didn't end cleanly") }
+// Opens that garden again, checks which robot was left selected, and selects the next.
+fn reopen(selected: Str, next: Str) -> exec.Child {
+  child = start()
+  terminal = Exec.stream(child, :input) else panic("it has no terminal")
+  var screen = tui.Pane.new(80, 24, 0)
+  wait_for(terminal, edit screen, "PAUSED")
+  wait_for(terminal, edit screen, "beds are too far")
+  wait_for(terminal, edit screen, "▸{selected}")
+  terminal.add("\t".bytes)
+  wait_for(terminal, edit screen, "▸{next}")
+  child
+}
+
+fn stop(child: exec.Child, signal: unix.SignalKind) {
+  if Exec.signal(child, signal, false) is not :done { panic("it can't be signaled") }
+  if finish(child) is not :killed(_) { panic("it didn't end by the signal") }
+}
+
+fn expect_second_game_refused() {
+  child = start()
+  terminal = Exec.stream(child, :input) else panic("it has no terminal")
+  var screen = tui.Pane.new(80, 24, 0)
+  wait_for(terminal, edit screen, "home: it's open in another game")
+  if finish(child) is not :exited(1) { panic("the second game wasn't refused") }
+}
+
+fn main() {
+  play_largest_garden()
+
+  first = reopen("Acorn", "Basil")
+  expect_second_game_refused()
+  stop(first, :term)
+  stop(reopen("Basil", "Clover"), :hup)
+
+  // A kill saves nothing, so the second time round is like the first.
+  for _ in 0..2 { stop(reopen("Clover", "Acorn"), :kill) }
 }
