@@ -111,6 +111,11 @@ pub fn App.buy_battery(edit self) {
 
 pub fn App.go_back(edit self, ago: MorningsAgo) {
   require ago < @diary.mornings.size
+  claim @greenhouse.is_same_but_for_best((old @diary).mornings[ago].value)
+  claim @greenhouse.journal.best_day
+    == max((old @greenhouse).journal.best_day, (old @diary).mornings[ago].journal.best_day)
+  claim identical(@diary.mornings[..], (old @diary).mornings[ago..])
+  claim @cursor == old @cursor and @selected == old @selected and @speed == old @speed
 
   best_day = @greenhouse.journal.best_day
   @greenhouse = @diary.turn_back(ago)

@@ -11,6 +11,7 @@ const minutes_per_tile = 15
 // Returns the chores that need doing, apart from those that are `taken`, with the best first.
 pub fn ranked(garden: Garden, from: Spot, taken: [Job]) -> List<Job> {
   claim every job in result { job.work is :chore(_) and job == job.whole() }
+  claim every job in result { garden.beds.has(job.spot) }
 
   var scored = List<(Int, Job)>()
   for spot, planted in garden.beds {

@@ -147,6 +147,7 @@ pub fn Crew.plan(edit self, garden: Garden, now: Int, edit events: List<Event>) 
   claim every id in 0..robot_count { @has_planned(id, now) }
   claim every id in 0..robot_count { @has_put_tows_first(id, old self) }
   claim @has_unplugged_nobody(old self, now)
+  claim if (old self).are_chores_at_beds(garden) { @are_chores_at_beds(garden) }
 
   for id in 0..robot_count {
     invariant @has_only_taken_jobs(old self)
@@ -173,6 +174,7 @@ fn Crew.plan_for(edit self, id: RobotId, garden: Garden, now: Int, edit events: 
   claim @has_kept_turn(id, old self, now)
   claim @has_put_tows_first(id, old self)
   claim @has_unplugged_nobody(old self, now)
+  claim if (old self).are_chores_at_beds(garden) { @are_chores_at_beds(garden) }
   claim @schedule.ends_after(id, now)
   claim if @robots[id].state is :free and has_preferred_charge(@robots[id]) {
     @schedule.starts_after(id, now)
@@ -294,6 +296,7 @@ pub fn Crew.act(edit self, edit garden: Garden, now: Int, is_cold: Bool, edit ev
   claim every id in 0..robot_count { has_carried_on(@robots[id], (old @robots)[id]) }
   claim every id in 0..robot_count { rescue.has_advanced(@robots, old @robots, id) }
   claim every id in 0..robot_count { @has_paid_for_minute(id, old self, old garden, now, is_cold) }
+  claim garden.has_kept_beds(old garden)
 
   for id in 0..robot_count {
     invariant every done in 0..id { @has_charged_as_booked(done, old self, now) }
@@ -335,6 +338,7 @@ fn Crew.work(edit self, id: RobotId, edit garden: Garden, is_cold: Bool, edit ev
       or (garden.is_muddy(spot) and has_nearly_watered((old @robots)[id], spot))
   }
 
+  claim garden.has_kept_beds(old garden)
   claim rescue.has_advanced(@robots, old @robots, id)
   claim if is_at_socket((old @robots)[id]) { is_at_socket(@robots[id]) }
 

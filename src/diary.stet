@@ -22,6 +22,9 @@ pub fn Diary.new(morning: Greenhouse) -> Diary {
 
 pub fn Diary.add(edit self, morning: Greenhouse) {
   require morning.is_morning()
+  claim @mornings.size == min((old @mornings).size + 1, 7)
+  claim identical(@mornings[0].value, morning)
+  claim every ago in 1..@mornings.size { identical(@mornings[ago], (old @mornings)[ago - 1]) }
 
   @mornings.insert(0, Frozen.of(morning))
   @mornings.truncate(mornings_kept)

@@ -67,8 +67,14 @@ pub fn Garden.is_muddy(self, spot: Spot) -> Bool {
   @beds.get(spot) is some(found) and found.is_muddy()
 }
 
+pub spec fn Garden.has_kept_beds(self, before: Garden) -> Bool {
+  every spot: Spot { @beds.has(spot) == before.beds.has(spot) }
+}
+
 // Lets a minute pass, and returns the crops that were lost in it.
 pub fn Garden.grow(edit self) -> List<(Crop, Loss)> {
+  claim @has_kept_beds(old self)
+
   var losses = List<(Crop, Loss)>()
   for _, edit growing in @beds {
     if growing.grow() is some(loss) { losses.push((growing.crop, loss)) }

@@ -241,4 +241,9 @@ pub fn Greenhouse.buy_battery(edit self, id: RobotId) {
   @crew.renew_battery(id)
 }
 
+pub spec fn Greenhouse.is_same_but_for_best(self, other: Greenhouse) -> Bool {
+  identical((@now, @crew, @garden), (other.now, other.crew, other.garden))
+    and @journal.is_same_but_for_best(other.journal)
+}
+
 pub fn Greenhouse.raise_best_day(edit self, coins: Int) { @journal.raise_best_day(coins) }

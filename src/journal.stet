@@ -48,6 +48,10 @@ pub fn Journal.record(edit self, minute: Int, readings: [Reading; robot_count], 
   @best_day = max(@best_day, @coins_in_last_day())
 }
 
+pub spec fn Journal.is_same_but_for_best(self, other: Journal) -> Bool {
+  identical(Journal { ..self, best_day: other.best_day }, other)
+}
+
 pub fn Journal.raise_best_day(edit self, coins: Int) { @best_day = max(@best_day, coins) }
 
 pub fn Journal.coins_in_last_day(self) -> Int { @day.map(entry => entry.coins).sum() }

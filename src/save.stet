@@ -29,11 +29,31 @@ pub Flaw is Shown {
   fn text(self) -> LogLine { @message }
 }
 
-pub fn encode(save: Save) -> List<u8> { with_checksum(bytes.encode(save)) }
+// Whether these bytes are that save's, whole and undamaged.
+pub spec fn holds(contents: [u8], save: Save) -> Bool {
+  contents.be32(0) is some(checksum)
+    and checksum == crc.crc32(0, contents[checksum_size..])
+    and bytes.spells(contents[checksum_size..], save)
+}
+
+pub fn encode(save: Save) -> List<u8> {
+  claim holds(result, save)
+
+  with_checksum(bytes.encode(save))
+}
 
 fn with_checksum(body: [u8]) -> List<u8> { concat([crc.crc32(0, body).be_bytes(), body]) }
 
 pub fn decode(contents: [u8]) -> Save {
+  claim every written: Save {
+    if holds(contents, written) and succeeds { bytes.is_copy(result, written) }
+  }
+
+  // Its checksum and its types' claims never refuse what the game has written.
+  claim every written: Save {
+    if holds(contents, written) and fails { soundness.is_sound returned false }
+  }
+
   checksum = contents.be32(0) else fail Flaw.damaged
   body = contents[checksum_size..]
   if crc.crc32(0, body) != checksum { fail Flaw.damaged }

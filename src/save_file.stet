@@ -33,6 +33,9 @@ pub type SaveFile { name: Name, contents_when_opened: List<u8>? }
 
 // Returns the file, and what was saved in it unless the name is unused.
 pub fn open(take name: Name) -> (SaveFile, Save?) {
+  // A save that's refused is left untouched.
+  claim never uses files except [files.read, io.make_folders, io.lock]
+
   // With nowhere to put a lock, play goes on. Each save tries again, and says why it can't.
   {
     HeldLock.hold(try_lock(name) else fail Obstacle.in_use)
@@ -44,6 +47,10 @@ pub fn open(take name: Name) -> (SaveFile, Save?) {
 }
 
 pub fn SaveFile.write(self, game: Save) {
+  claim before io.save(_, written, _) { save.decode(written) returned _ }
+  claim never uses files except [files.read, io.make_folders, io.lock, io.save]
+  claim if succeeds { io.save returned _ }
+
   contents = save.encode(game)
   _ = save.decode(contents)  // One that wouldn't open mustn't replace one that does.
   @ensure_locked()
