@@ -299,6 +299,7 @@ pub fn Crew.act(edit self, edit garden: Garden, now: Int, is_cold: Bool, edit ev
   claim garden.has_kept_beds(old garden)
 
   for id in 0..robot_count {
+    // Each claim about a robot holds of those that have acted so far.
     invariant every done in 0..id { @has_charged_as_booked(done, old self, now) }
     invariant every done in 0..id { has_carried_on(@robots[done], (old @robots)[done]) }
     invariant every done in 0..id { rescue.has_advanced(@robots, old @robots, done) }
