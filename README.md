@@ -5,10 +5,10 @@ greenhouse has only one socket. They book turns at it, trade them, and sometimes
 friend home. You lay out the beds and tune the robots, and your best 24 hours earn your rank.
 
     stet build
-    tmp/main
+    tmp/main [GARDEN]
 
 It needs a UTF-8 terminal of at least 80 by 24. In a smaller one it pauses and takes no orders,
-though you can still quit. A garden isn't saved.
+though you can still quit.
 
 | Key | What it does |
 |-|-|
@@ -19,10 +19,12 @@ though you can still quit. A garden isn't saved.
 | `c`/`C`, `g`/`G`, `p`/`P` | lower/raise its caution, generosity and preferred charge |
 | `b` | buy it a new battery |
 | Space, `f` | pause, change speed |
-| `?`, `q` | help, quit |
+| `d` | open the diary, where up and down select a morning, and Enter goes back to it |
+| `?`, `q` | help (Space turns the page), quit |
 
 The booking strip plots each robot's charge up to now, and its booked turn after that. A column
-is five minutes, and `░` is one that the robot has only part of:
+is five minutes, and `░` is one that the robot has only part of. A wider terminal shows more
+of the past, up to 24 hours:
 
      Turns ───────────┬11:00──────┬12:00─now───┬13:00──────┬14:00──────┬15:00───────
      Acorn  ▅▅▅▅▅▅▅▅▅▅▄▄▃▃▃▃▂▃▄▅▅▅▄▄▄▄▃▃▃▃┃  ░▒▒░                         waits  13%
@@ -39,15 +41,35 @@ warning counts the beds that are. Less caution, more preferred charge or a new b
 This is only advice: you can still lay a bed there, and a robot that happens to hold more than its
 preferred charge may still go. One may also go for a lighter chore, such as watering.
 
+## The diary and saving
+The diary compares the last seven mornings, each of which is the garden as it was at 06:00. Going
+back to one loses everything since, except your best 24 hours and your rank.
+
+A garden's name is 1 to 20 of a-z and 0-9, and is `home` if you give none. An unused name begins a
+new garden, and any other reopens paused, as you left it. The game saves as it opens, each morning,
+on going back, and on leaving by `q`, Ctrl-C, SIGTERM or a closed terminal. If a save fails, the old
+one stays and you play on with a warning.
+
+Gardens are in `~/.local/state/three-robots`, or in `$XDG_STATE_HOME/three-robots` if that variable
+is set, or on Windows in `%LOCALAPPDATA%\three-robots`. The game touches no other files, and follows
+no link out of that folder. `NAME.garden` is the save, and the empty `NAME.lock` keeps a second game
+out. **To start afresh,** use a new name, or leave the game and delete `NAME.garden`.
+
+A save that can't be read, is damaged or breaks the game's rules is refused and left untouched, as
+is a garden that's open in another game. The game then exits with 1, as it does if the save fails
+when you leave by `q`. A bad name exits with 2.
+
 ## What's proved
 These hold for every minute of the simulation (`Greenhouse.tick`) and every order that the player can
-give it, as long as nothing panics.
+give it, as long as nothing panics. They hold in a reopened garden too, since what they assume of a
+garden is checked whenever a save is read.
 
 Jobs
 - A robot accepts a chore or a tow only if, by its estimate, it will be back for the turn that it
   has booked, and its charge covers all the work, the trip back, the wait and its reserve. A free
   robot that's offered such a job does accept it.
-- No robot is ever out on a job that will make it late for its turn.
+- No robot is ever out on a job that will make it late for its turn, or on a chore at a tile
+  with no bed.
 - A robot takes no chore while a stranded friend has no help coming, if the tow is within its
   generosity and fits between its reserve and its preferred charge.
 
@@ -90,9 +112,17 @@ Too far
 - The count of beds that are too far is above zero just when there is one.
 - Less caution, more preferred charge and a new battery never put a tile out of a robot's reach.
 
+The diary and saving
+- The diary holds one to seven mornings, each at 06:00. Adding one changes no other, and drops only
+  an eighth.
+- Going back restores the chosen morning exactly, apart from the best 24 hours, which doesn't fall.
+  It drops just the later mornings, and keeps the cursor, the selected robot and the speed.
+- If the bytes of a save open, they give back the garden, diary, cursor, robot and speed that they
+  were made from. That they do open is checked on every save, before the old one is replaced.
+- Reading a save, or refusing it, writes nothing but the game's folder and a lock.
+
 ## What's only tested
-- That the program never panics. Sums, indexes, the dials' ranges and that a chore's bed is still
-  there are checked at run time.
+- That the program never panics. Sums, indexes and the dials' ranges are checked at run time.
 - The keys, which give the orders, and the screen, the strip and the news, which show the results.
   That includes that no key changes the game while the terminal is too small, that the warning is
   shown with the exact count, and that nothing is cut off at 80 by 24.
@@ -107,6 +137,10 @@ Too far
   slows, and how fast a battery wears.
 - That worn-out robots can earn their way back, and that the top rank can be won.
 - The crops and the score.
+- That each morning gets into the diary, the figures in its row, and that a garden plays on the same
+  once it's reopened or gone back to.
+- When the game saves, that a kill or a bad disk leaves a whole save, that two games can't share a
+  garden, and that a damaged save is refused, as is one that fails the further checks in NOTES.md.
 
 ## Where things are in src/
 - `greenhouse` runs a minute of the simulation, over `crew`, `garden` (of `bed`s) and `journal`.
@@ -114,4 +148,8 @@ Too far
 - `robot` has the estimate, `battery` the charging and wear, and `schedule` the book of turns.
 - `booking`, `trade`, `rescue` and `chores` are the robots' choices, as pure functions.
 - `reach` says which tiles are too far. Only the screen uses it.
+- `diary` keeps the mornings. `save` turns a game into bytes and back, `soundness` checks what was
+  read, and `save_file` has the files and the lock. `main` does the saving that `app` asks for.
 - `view` has the layout and the keys, which change an `app`. The `*_view` files draw its parts.
+
+saved/ records the layout of a save. After changing a type that's in one, run `stet accept`.
