@@ -5,6 +5,7 @@ import cli
 import io
 import screen_io { ScreenIo }
 import system
+import tasks
 import terminal
 import extra/term_ui as ui
 import ./app { App }
@@ -28,14 +29,39 @@ fn try_save(file: SaveFile, save: Save) -> Text? {
   none
 }
 
-// Runs the view until it ends, however that happens. The first save finds out if saving works.
-fn play(edit app: App, file: SaveFile) -> ui.Ending {
-  app.save_failure = try_save(file, app.to_save())
+// The game as the view last had it, until the view ends. It's for `save_at_signal`.
+shared port Latest = LatestSave { get, set }
+
+type LatestSave { save: Save? = none }
+
+fn LatestSave.get(self) -> Save? { @save }
+
+fn LatestSave.set(edit self, take save: Save?) { @save = save }
+
+fn run_view(edit app: App, file: SaveFile) -> ui.Ending {
   ending = ui.run(edit app, (edit draft, edit provider) => with ui.View = edit provider {
     // This runs again after each key or beat, so a morning is saved before it's drawn.
     if draft.due_save.take() is some(save) { draft.save_failure = try_save(file, save) }
     view.show(edit draft)
+    Latest.set(draft.to_save())
   })
+
+  Latest.set(none)
+  ending
+}
+
+// The view can't end while the terminal takes no output, so a signal's save mustn't wait for it.
+fn save_at_signal(file: SaveFile) {
+  _ = tasks.sleep(forever)
+  if Latest.get() is some(save) { _ = as_cleanup(() => try_save(file, save)) }
+}
+
+// Runs the view until it ends, however that happens. The first save finds out if saving works.
+fn play(edit app: App, file: SaveFile) -> ui.Ending {
+  app.save_failure = try_save(file, app.to_save())
+  ending = with Latest = LatestSave {} {
+    tasks.cancel_when(() => run_view(edit app, file), () => save_at_signal(file))
+  }
 
   app.save_failure = as_cleanup(() => try_save(file, app.to_save()))
   ending

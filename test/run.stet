@@ -109,6 +109,18 @@ fn expect_second_game_refused() {
   if finish(child) is not :exited(1) { panic("the second game wasn't refused") }
 }
 
+// Has the game redraw until it has filled the terminal's buffer, and never reads from that again.
+fn terminate_while_stalled(child: exec.Child) {
+  terminal = Exec.stream(child, :input) else panic("it has no terminal")
+  for _ in 0..60 {
+    terminal.add("\x0c".bytes)
+    _ = tasks.sleep(20ms)
+  }
+
+  if Exec.signal(child, :term, false) is not :done { panic("it can't be signaled") }
+  _ = exec.wait_for_end(child)
+}
+
 fn main() {
   play_largest_garden()
 
@@ -116,7 +128,8 @@ fn main() {
   expect_second_game_refused()
   stop(first, :term)
   stop(reopen("Basil", "Clover"), :hup)
+  terminate_while_stalled(reopen("Clover", "Acorn"))
 
   // A kill saves nothing, so the second time round is like the first.
-  for _ in 0..2 { stop(reopen("Clover", "Acorn"), :kill) }
+  for _ in 0..2 { stop(reopen("Acorn", "Basil"), :kill) }
 }
