@@ -1,14 +1,15 @@
 # Notes
 
 ## Open questions about the spec
-- Should `d` still close the diary while the terminal is too small? The ticket says that `d` is
-  ignored there, so here only Esc closes it.
-- If the game may not look in its folder, is that a save that can't be read, or saving that's
-  impossible? Here it's refused, since the garden may well be in there.
+- What should a robot do if its bed is moved to a tile that its estimate doesn't cover, with any
+  turn that's free? The ticket says that robots follow, but rule 1 forbids it. Here the bed moves,
+  and that robot gives the chore up and keeps its turn.
+- May a robot change its own turn to follow its bed? The ticket doesn't say. Here it may, since it
+  would otherwise often have to give up a chore that it has the charge for.
 
 ## Rules that must always hold
 1. A robot accepts a chore only if its estimate covers the work, the trip back and the wait for its
-   turn.
+   turn. That goes for following a moved bed too.
 2. Only one robot charges at a time, and only in a minute that it has booked.
 3. No two robots ever hold the same minute, however they book and trade.
 4. A trade never costs a robot its turn, or leaves the giver with a wait that it can't afford.
@@ -23,7 +24,10 @@
     given the same orders. Only its best 24 hours and rank may differ, and those never fall by going
     back.
 12. Being killed at any moment leaves the last whole save, which opens.
-13. All of these hold for a reopened or restored garden too.
+13. A move never makes or loses a bed, a crop or a coin, and a refused one leaves the garden and the
+    robots as they were.
+14. A garden that an earlier version of the game saved still opens, with its diary.
+15. All of these hold for a reopened or restored garden too.
 
 ## Other rules that a player would notice
 - An estimate assumes a dry floor, a warm day and a new battery. Caution has to cover the difference,
@@ -50,6 +54,15 @@
   melons 16.
 - A bed stops growing while it's dry or choked by weeds. Its crop is lost after four hours dry, or
   four hours ripe, and it starts again from seed, as it does after a harvest.
+- `m` marks a bed, and `m` on another tile moves it there at once, for free, just as it is. It can go
+  wherever its crop could be laid, even if that's too far. A refused move keeps the mark.
+- A marked bed grows and is tended as usual. The mark is cleared by the move, Esc with no dialog
+  open, `m` on that bed, digging it up, going back and reopening.
+- While a bed is marked, the floor's lower edge says how to finish or cancel, in place of where each
+  crop grows. A refusal then also says if the cursor's tile is too far.
+- A robot with a chore at a moved bed starts it again at the new tile. It takes the first of these
+  that its estimate covers: the turn that it holds, the first free one as long once it's back, or
+  the first gap of any length. Robots choose in order, from Acorn, and no other's turn changes.
 - Robots drive over beds and past each other, a tile a minute.
 - A robot can tend a tile if its estimate for each of the three chores, from the socket and back with
   no wait, is at most its preferred charge less its reserve. That goes by its battery's present
@@ -64,8 +77,8 @@
 - A robot at the wall is "waiting" if it would plug in were the socket free, and otherwise "resting".
 - The strip reaches two and a half hours each way at 80 columns. Each further column goes to its
   past, up to 24 hours. Where two robots share a column, the socket's lane names the first.
-- A refusal is shown until the cursor or the selection moves, a bed or a battery is ordered, the
-  player goes back to a morning, or its reason has gone.
+- A refusal is shown until the cursor or the selection moves, a bed or a battery is ordered, `m` is
+  pressed, the mark is cleared, the player goes back to a morning, or its reason has gone.
 - The clock stops while a dialog is open or the terminal is too small. A dialog may cover the
   warnings.
 - While the terminal is too small, keys are ignored and not kept for later. The exceptions are `q`,
@@ -84,6 +97,7 @@
   leaving says so. If the last save fails, `y` exits with 1, and Ctrl-C and signals exit as usual.
 - A game that couldn't lock its garden as it opened never saves over what another game has saved
   since.
+- A garden is refused if the game may not look in its folder.
 - A save is also refused if it holds what no play could lead to and the game relies on: a bed on the
   ramp or in too much shade, two robots with one chore, a turn that's over a day from the clock, news
   from the future, a best 24 hours that's too low, or a diary whose days don't lead up to the clock.
