@@ -122,6 +122,19 @@ test "a garden that's left in the middle of a rescue carries on with it, and has
   })
 }
 
+// An untouched garden at 06:00 on day 2, as the built game saved it before beds could be moved.
+const earlier_save: [u8] = embed "golden/day_2.garden"
+
+test "a garden that an earlier version saved still opens, with its diary" {
+  on_machine(() => {
+    write_file(home_save, earlier_save)
+    var window = Window.new()
+    expect window.screen().starts_with("Day 2 06:00") and window.screen().contains("126 coins")
+    expect rows_on(window.press("d")) == [day_2, day_1]
+    expect window.press("j\ry").starts_with("Day 1 06:00")
+  })
+}
+
 fn expect_refused(reason: Str) {
   before = read_file_bytes(home_save)
   refusal = run_command("")
