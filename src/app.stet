@@ -74,7 +74,7 @@ fn App.has_lapsed(self, reason: Refusal) -> Bool {
   match reason {
     :battery_is_new => @greenhouse.crew.robots[@selected].battery.health() < 100
     :costs(price) => @greenhouse.garden.coins >= price
-    :blocks_socket | :occupied | :too_shady(_) | :no_bed => false
+    :blocks_socket | :occupied | :too_shady(_) | :no_bed | :no_bed_to_move => false
   }
 }
 

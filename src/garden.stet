@@ -40,6 +40,12 @@ pub fn Garden.spend(edit self, price: Size) {
   @coins -= price
 }
 
+fn Garden.check_room(self, spot: Spot, crop: Crop) {
+  if spot == floor.socket { fail Refusal.blocks_socket }
+  if @beds.has(spot) { fail Refusal.occupied }
+  if spot.column < crop.first_column { fail Refusal.too_shady(crop) }
+}
+
 pub fn Garden.lay(edit self, spot: Spot, crop: Crop) {
   claim if fails { identical(self, old self) }
   claim if succeeds {
@@ -50,9 +56,7 @@ pub fn Garden.lay(edit self, spot: Spot, crop: Crop) {
   // to earn some.
   claim if crop == :lettuce and spot != floor.socket and not (old @beds).has(spot) { succeeds }
 
-  if spot == floor.socket { fail Refusal.blocks_socket }
-  if @beds.has(spot) { fail Refusal.occupied }
-  if spot.column < crop.first_column { fail Refusal.too_shady(crop) }
+  @check_room(spot, crop)
   @spend(crop.price)
   @beds[spot] = Bed { crop }
 }
@@ -61,6 +65,26 @@ pub fn Garden.lay(edit self, spot: Spot, crop: Crop) {
 pub fn Garden.dig_up(edit self, spot: Spot) {
   removed = @beds.swap_remove(spot) else fail Refusal.no_bed
   @coins += removed.crop.price
+}
+
+// Whether the bed has gone from one tile to the other just as it was, and nothing else has changed.
+pub spec fn Garden.has_moved_bed(self, from: Spot, to: Spot, before: Garden) -> Bool {
+  @beds.get(to) == before.beds.get(from)
+    and not @beds.has(from)
+    and @beds.size == before.beds.size
+    and @coins == before.coins
+    and every spot: Spot {
+      spot == from or spot == to or @beds.get(spot) == before.beds.get(spot)
+    }
+}
+
+pub fn Garden.move_bed(edit self, from: Spot, to: Spot) {
+  claim if succeeds { @has_moved_bed(from, to, old self) } else { identical(self, old self) }
+
+  moved = @beds.get(from) else fail Refusal.no_bed_to_move
+  @check_room(to, moved.crop)
+  @beds.swap_remove(from)
+  @beds[to] = moved
 }
 
 pub fn Garden.is_muddy(self, spot: Spot) -> Bool {

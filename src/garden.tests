@@ -28,6 +28,23 @@ test "tomatoes grow from 8 tiles out, and melons from 16" {
   expect garden.lay(Spot { column, row: 0 }, crop) succeeds
 }
 
+test "a bed is moved just as it is, for free" (bed: Bed) {
+  other_sun = Spot { ..sun, row: 0 }
+  var garden = Garden { beds: Map.of_pairs([(sun, bed)]), coins: 0 }
+  garden.move_bed(sun, other_sun)
+  expect garden == Garden { beds: Map.of_pairs([(other_sun, bed)]), coins: 0 }
+}
+
+test "a move needs a bed, and a free tile with enough light" {
+  var garden = Garden.starter()
+  tomato = Spot { column: 9, row: 1 }
+  expect garden.move_bed(shade, sun) fails :no_bed_to_move
+  expect garden.move_bed(tomato, floor.socket) fails :blocks_socket
+  expect garden.move_bed(tomato, shade) fails :too_shady(:tomato)
+  expect garden.move_bed(tomato, Spot { ..tomato, column: each(9, 10) }) fails :occupied
+  expect garden == Garden.starter()
+}
+
 test "a harvest is paid for once" {
   var garden = Garden.starter()
   ripe = Spot { column: 4, row: 5 }

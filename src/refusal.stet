@@ -6,5 +6,6 @@ pub type Refusal =
   | occupied
   | too_shady(Crop)
   | no_bed
+  | no_bed_to_move
   | costs(Size)
   | battery_is_new

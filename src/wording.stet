@@ -33,6 +33,7 @@ pub fn excuse(reason: Refusal) -> Text {
     :occupied => "There's a bed here already. Press x to dig it up."
     :too_shady(crop) => "A {crop.name} needs more sun. Try farther from the wall."
     :no_bed => "There's no bed here to dig up."
+    :no_bed_to_move => "There's no bed here to move."
     :costs(price) => "That costs {price} coins."
     :battery_is_new => "That battery is as good as new."
   }
