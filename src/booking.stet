@@ -63,3 +63,18 @@ pub fn turn_after(schedule: Schedule, id: RobotId, robot: Robot, job: Job, now: 
   turn = schedule.opening(id, back_at, held.length, held.length)
   if job.work is :tow(_) or turn.start <= max(back_at, held.start) { turn } else { none }
 }
+
+// Returns the turn with which a robot is to follow a moved bed. It would rather keep the one that
+// it holds, or else that turn's length, but it takes any gap before it gives the chore up.
+pub fn turn_to_follow(schedule: Schedule, id: RobotId, robot: Robot, job: Job, now: Int) -> Turn {
+  claim schedule.is_free_for(id, result)
+
+  held = schedule.turns[id] else panic("a robot with a job always holds a turn")
+  if robot.can_afford(job, held, now) { return held }
+
+  back_at = now + robot.trip(job).minutes
+  as_long = schedule.opening(id, back_at, held.length, held.length)
+  if robot.can_afford(job, as_long, now) { return as_long }
+
+  schedule.opening(id, back_at, 1, held.length)
+}

@@ -57,6 +57,18 @@ pub fn Crew.drop_chores_at(edit self, spot: Spot) {
   }
 }
 
+// A chore at a moved bed is offered afresh, so a robot only follows if its estimate covers that.
+pub fn Crew.follow_bed(edit self, from: Spot, to: Spot, now: Int) {
+  for id in 0..robot_count {
+    if @robots[id].job() is some(job) and job.work is :chore(chore) and job.spot == from {
+      moved = Job.chore(chore, to)
+      turn = booking.turn_to_follow(@schedule, id, @robots[id], moved, now)
+      @robots[id].drop_job()
+      if @robots[id].offer(moved, turn, now) { @schedule.book(id, turn) }
+    }
+  }
+}
+
 // Whether every robot that has a new job since `before`, or the same job and a new turn, has an
 // estimate that covers it until the turn that it now holds.
 pub spec fn Crew.has_covered_changes(self, before: Crew, now: Int) -> Bool {

@@ -1,5 +1,6 @@
 import ./battery { Battery }
 import ./fixtures { garden_with, robot_with, schedule_of, tiles_out }
+import ./schedule { Turn }
 
 type Scene { crew: Crew, garden: Garden = Garden.empty(0), now: Int = 0, events: List<Event> = [] }
 
@@ -214,4 +215,51 @@ test "a robot that could never afford a tow gets on with its chores" {
   var scene = Scene { crew: Crew.new(robots), garden: garden_with([1, 2, 3]) }
   scene.run(20)
   expect scene.garden.beds.all((_, bed) => not bed.needs(:water))
+}
+
+// Returns a crew whose first robot is about to water a bed 4 tiles out, for a turn from minute 20
+// to 30. Its friends hold minutes 30 to 40, and 45 to 100.
+fn crew_off_to_water(percent: battery.Percent) -> Crew {
+  var crew = Crew {
+    robots: [robot_with(percent), robot_with(80), robot_with(80)],
+    schedule: schedule_of([(20, 10), (30, 10), (45, 55)]),
+  }
+
+  expect crew.offer(0, Job.chore(:water, tiles_out(4)), 0)
+  crew
+}
+
+test "to follow its bed, a robot keeps its turn, or else finds one as long, or else any gap" {
+  (column, percent, start, length) = each(
+    (8, 15, 20, 10),  // It's back just as its turn begins.
+    (9, 27, 100, 10),
+    (9, 26, 22, 8),  // It can't wait that long, and keeps the end of its turn.
+    (13, 23, 40, 5),
+  )
+  before = crew_off_to_water(percent)
+  var crew = copy before
+  crew.follow_bed(tiles_out(4), tiles_out(column), 0)
+  expect crew.robots[0].job() == Job.chore(:water, tiles_out(column))
+  expect crew.schedule.turns[0] == Turn { start, length }
+  expect crew.schedule.turns[1..] == before.schedule.turns[1..]
+}
+
+test "a robot that can't afford to follow its bed gives the chore up, and keeps its turn" {
+  // It lacks the charge for the trip, for the wait or for its reserve.
+  (column, percent, caution_steps) = each((23, 30, 0), (13, 22, 0), (13, 23, 1))
+  var crew = crew_off_to_water(percent)
+  crew.turn_dial(0, :caution, caution_steps)
+  before = crew.schedule
+  crew.follow_bed(tiles_out(4), tiles_out(column), 0)
+  expect crew.robots[0].state is :free and crew.schedule == before
+}
+
+test "a tow goes on if the bed under the stranded friend is moved" {
+  kind = robot_with(80, generosity: 20)
+  var scene = Scene { crew: Crew.new([robot_with(1, column: 9), kind, kind]) }
+  scene.run(each(5, 14))
+  before = scene.crew
+  expect before.robots[1].job()?.spot == before.robots[0].spot
+  scene.crew.follow_bed(before.robots[0].spot, tiles_out(1), scene.now)
+  expect scene.crew == before
 }

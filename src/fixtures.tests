@@ -1,10 +1,12 @@
 // Robots, schedules and gardens that several modules' tests start from.
 import ./battery { Battery, Percent }
-import ./floor { Column, Spot }
+import ./floor { Column, Row, Spot }
 import ./garden { Garden }
 import ./robot { Robot }
 import ./schedule { Length, Schedule }
 import ./temperament { Caution, Temperament }
+
+pub fn tile(column: Column, row: Row) -> Spot { Spot { column, row } }
 
 // Returns the tile that's this many straight out from the socket.
 pub fn tiles_out(column: Column) -> Spot { Spot { column, row: floor.socket.row } }

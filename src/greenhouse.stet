@@ -36,18 +36,19 @@ pub type Greenhouse {
   claim every id in 0..robot_count { rescue.is_on_time(@crew.robots, id) }
   // A robot's chore is always at a bed.
   claim @crew.are_chores_at_beds(@garden)
-  // The player's orders can't go around the rules of `tick`. They take no time, book no turn, and
-  // don't move a robot, charge it or give it a job. At most they call off its chore.
+  // The player's orders can't go around the rules of `tick`. They take no time, and don't move a
+  // robot or charge it.
   claim every pub method except [tick] {
-    @now == old @now
-      and @crew.schedule == (old @crew).schedule
-      and every id, was in (old @crew).robots {
-        robot = @crew.robots[id]
-        robot.spot == was.spot
-          and robot.battery.charge == was.battery.charge
-          and (robot.state == was.state
-            or (robot.state is :free and was.job()?.work is some(:chore(_))))
-      }
+    @now == old @now and every id, was in (old @crew).robots {
+      @crew.robots[id].spot == was.spot and @crew.robots[id].battery.charge == was.battery.charge
+    }
+  }
+  // Apart from a move, they book no turn and give a robot no job. At most they call off its chore.
+  claim every pub method except [tick, move_bed] {
+    @crew.schedule == (old @crew).schedule and every id, was in (old @crew).robots {
+      state = @crew.robots[id].state
+      state == was.state or (state is :free and was.job()?.work is some(:chore(_)))
+    }
   }
 
 pub Greenhouse is Bytes
@@ -212,6 +213,14 @@ pub fn Greenhouse.dig_up(edit self, spot: Spot) {
 
   @garden.dig_up(spot)
   @crew.drop_chores_at(spot)
+}
+
+pub fn Greenhouse.move_bed(edit self, from: Spot, to: Spot) {
+  claim if succeeds { @garden.has_moved_bed(from, to, old @garden) }
+  claim if fails { identical(self, old self) }
+
+  @garden.move_bed(from, to)
+  @crew.follow_bed(from, to, @now)
 }
 
 pub fn Greenhouse.turn_dial(edit self, id: RobotId, dial: Dial, steps: Int) {

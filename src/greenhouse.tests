@@ -1,5 +1,6 @@
+import ./app { at }
 import ./battery { Capacity, Percent }
-import ./fixtures { garden_with, robot_with }
+import ./fixtures { garden_with, robot_with, tile }
 import ./floor { Column }
 import ./garden { with_coins }
 import ./soundness
@@ -64,6 +65,41 @@ test "a robot turns back if its bed is dug up" {
   job = greenhouse.crew.robots[0].job() else panic("the first robot has no chore")
   greenhouse.dig_up(job.spot)
   expect greenhouse.crew.robots[0].state is :free
+}
+
+// Runs until that's so, or for an hour, and returns the time.
+fn Greenhouse.run_until(edit self, is_done: fn(Garden) -> Bool) -> Text {
+  for _ in 0..60 {
+    if is_done(@garden) { break }
+    @tick()
+  }
+
+  wording.clock(@now)
+}
+
+test "a robot that's on its way to a bed follows it nearer" {
+  var greenhouse = Greenhouse.new()
+  greenhouse.run(3)
+  greenhouse.move_bed(tile(4, 5), tile(2, 5))
+  expect wording.doing(greenhouse, 1) == "off to harvest" and greenhouse.garden.coins == 30
+  expect greenhouse.run_until(garden => garden.coins == 32) == "06:10"
+}
+
+test "a robot that's on its way to a bed follows it farther" {
+  var greenhouse = Greenhouse.new()
+  greenhouse.run(3)
+  greenhouse.move_bed(tile(9, 5), tile(11, 5))
+  expect greenhouse.run_until(garden => garden.is_muddy(tile(11, 5))) == "06:17"
+}
+
+test "two robots follow one bed, and the one that had begun does its whole chore again" {
+  var greenhouse = Greenhouse.new()
+  greenhouse.run(at(1, 11, 44) - dawn)
+  expect [1, 2].map(id => wording.doing(greenhouse, id)) == ["harvesting", "off to water"]
+  coins = greenhouse.garden.coins
+  greenhouse.move_bed(tile(5, 1), tile(4, 2))
+  expect greenhouse.run_until(garden => garden.is_muddy(tile(4, 2))) == "11:49"
+  expect greenhouse.run_until(garden => garden.coins == coins + 2) == "11:52"
 }
 
 fn without_beds(robots: [Robot; robot_count]) -> Greenhouse {
@@ -200,6 +236,7 @@ test "worn-out robots can still earn a new battery from lettuce by the wall" {
 type Move =
   | lay(Spot, Crop)
   | dig_up(nth: u8)
+  | move_bed(tended_by: RobotId, to: Spot)
   | turn_dial(RobotId, Dial, i8)
   | buy_battery(RobotId)
   | wait(minutes: u8)
@@ -208,6 +245,7 @@ fn Greenhouse.play(edit self, move: Move) {
   match move {
     :lay(spot, crop) => @lay(spot, crop)
     :dig_up(nth) => if @garden.beds.keys().get(nth) is some(spot) { @dig_up(spot) }
+    :move_bed(id, to) => if @crew.robots[id].job() is some(job) { @move_bed(job.spot, to) }
     :turn_dial(id, dial, steps) => @turn_dial(id, dial, steps)
     :buy_battery(id) => @buy_battery(id)
     :wait(minutes) => for _ in 0..minutes { @tick_and_check() }
