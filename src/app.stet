@@ -27,6 +27,8 @@ pub data App {
   speed: Speed = :normal,
   is_paused: Bool = false,
   dialog: Dialog? = none,
+  // The bed that the player has chosen to move.
+  marked: Spot? = none,
   // Why the player's last order wasn't carried out, for as long as that reason holds.
   refusal: Refusal? = none,
   // What main is to save next. It's a copy, since a beat may run on past 06:00.
@@ -93,7 +95,24 @@ pub fn App.lay(edit self, crop: Crop) {
 pub fn App.dig_up(edit self) {
   @refusal = none
   @greenhouse.dig_up(@cursor) catch reason { @refusal = reason }
+  if @marked == @cursor { @clear_mark() }
 }
+
+pub fn App.mark_or_move(edit self) {
+  match @marked {
+    none if @greenhouse.garden.beds.has(@cursor) => (@marked, @refusal) = (@cursor, none)
+    none => @refusal = :no_bed_to_move
+    some(from) if from == @cursor => @clear_mark()
+    some(from) => {
+      @greenhouse.move_bed(from, @cursor)
+      @clear_mark()
+    } catch reason {
+      @refusal = reason
+    }
+  }
+}
+
+pub fn App.clear_mark(edit self) { (@marked, @refusal) = (none, none) }
 
 pub fn App.select_next_robot(edit self) {
   @refusal = none
@@ -120,6 +139,6 @@ pub fn App.go_back(edit self, ago: MorningsAgo) {
   best_day = @greenhouse.journal.best_day
   @greenhouse = @diary.turn_back(ago)
   @greenhouse.raise_best_day(best_day)
-  (@is_paused, @dialog, @refusal) = (true, none, none)
+  (@is_paused, @dialog, @marked, @refusal) = (true, none, none, none)
   @due_save = @to_save()
 }

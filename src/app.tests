@@ -37,12 +37,18 @@ test "the last seven mornings are kept, newest first" {
 pub type Order =
   | lay(Spot, Crop)
   | dig_up(nth: u8)
+  | move_bed(nth: u8, to: Spot)
   | next_robot
   | turn(Dial, i8)
   | buy_battery
   | wait(beats: u8)
 
 pub type Orders = List<Order> where it.size <= 12
+
+fn point_at_bed(edit app: App, nth: u8) {
+  spots = app.greenhouse.garden.beds.keys()
+  if not spots.is_empty() { app.cursor = spots[nth % spots.size] }
+}
 
 pub fn give(edit app: App, orders: [Order]) {
   for order in orders {
@@ -52,9 +58,15 @@ pub fn give(edit app: App, orders: [Order]) {
         app.lay(crop)
       }
       :dig_up(nth) => {
-        spots = app.greenhouse.garden.beds.keys()
-        if not spots.is_empty() { app.cursor = spots[nth % spots.size] }
+        point_at_bed(edit app, nth)
         app.dig_up()
+      }
+      :move_bed(nth, to) => {
+        point_at_bed(edit app, nth)
+        app.clear_mark()
+        app.mark_or_move()
+        app.cursor = to
+        app.mark_or_move()
       }
       :next_robot => app.select_next_robot()
       :turn(dial, steps) => app.turn_dial(dial, steps)

@@ -15,7 +15,7 @@ test "a garden reopens as it was left, but paused, and plays on as it would have
   give(edit app, earlier)
   (app.speed, app.dialog) = (speed, :quit)
   var reopened = App.reopen(app.name, decode(encode(app.to_save())))
-  expect reopened == App { ..app, is_paused: true, dialog: none, refusal: none }
+  expect reopened == App { ..app, is_paused: true, dialog: none, marked: none, refusal: none }
 
   (app.speed, reopened.speed) = (:normal, :normal)
   give(edit app, later)

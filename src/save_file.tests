@@ -135,6 +135,26 @@ test "a garden that an earlier version saved still opens, with its diary" {
   })
 }
 
+test "a move is saved and a mark isn't, and going back undoes the move" {
+  var app = App.new()
+  run_to(edit app, at(2, 6))
+  on_machine(() => {
+    if each(true, false) { install(app) } else { write_file(home_save, earlier_save) }
+    var window = Window.new()
+    morning = window.screen()
+    moved = window.press("llkkmhhjjm")
+    expect moved.contains("A tomato bed")
+    _ = window.press("m")
+    expect window.leave(:quit) == 0
+
+    window = Window.new()
+    expect window.screen() == moved
+    expect window.press("d\ry") == morning and morning.contains("126 coins")
+    expect window.press("llkk").contains("A tomato bed")
+    expect rows_on(window.press("d")) == [day_2, day_1]
+  })
+}
+
 fn expect_refused(reason: Str) {
   before = read_file_bytes(home_save)
   refusal = run_command("")

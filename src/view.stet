@@ -87,9 +87,10 @@ fn game(app: App) {
     ("b", "battery ({battery_price})"),
   ])
   key_line([
-    ("arrows", "move"),
-    ("1 2 3", "lay bed"),
+    ("arrows", "go"),
+    ("1-3", "lay"),
     ("x", "dig"),
+    ("m", "move"),
     ("space", "pause"),
     ("f", "speed"),
     ("d", "diary"),
@@ -149,6 +150,8 @@ fn garden_keys(edit app: App) {
   if ui.is_pressed(:char('2')) { app.lay(:tomato) }
   if ui.is_pressed(:char('3')) { app.lay(:melon) }
   if ui.is_pressed(:char('x')) { app.dig_up() }
+  if ui.is_pressed(:char('m')) { app.mark_or_move() }
+  if app.marked is not none and ui.is_pressed(:escape) { app.clear_mark() }
 }
 
 fn robot_keys(edit app: App) {

@@ -2,7 +2,7 @@
 import ./app { Dialog }
 import ./diary { full_diary }
 import ./event { Event }
-import ./fixtures { tiles_out }
+import ./fixtures { tile, tiles_out }
 import ./floor { Column, Spot }
 import ./greenhouse { worn_out_greenhouse }
 import ./journal { minutes_per_day }
@@ -58,7 +58,7 @@ test "a refusal is explained until the cursor moves" {
 
 test "a refusal stays while the clock runs and its reason holds" {
   var player = Player.new()
-  _ = player.press(each("3", "x", "b", "11", "hhhhhhhh1", "llllllll3"))
+  _ = player.press(each("3", "x", "b", "11", "hhhhhhhh1", "llllllll3", "m", "2mhm"))
   _ = player.watch(5)
   expect player.app.refusal is not none
 }
@@ -81,7 +81,7 @@ test "a refusal is only shown while the same order would be refused for the same
   var player = Player.new()
   for _ in 0..each(0, minutes_per_day) { player.app.greenhouse.tick() }
   _ = player.press(each("", "1", "hhhhhhhh", "llllllll"))
-  order = each("1", "2", "3", "x", "b")
+  order = each("1", "2", "3", "x", "b", "m")
   _ = player.press(each("", "\t") + order)
 
   match each("wait", "\t", "\t\t", "j") {
@@ -139,12 +139,14 @@ test "on any terminal that's too small, a key can only ask to quit or answer a d
   small: SmallTerminal,
   is_paused: Bool,
   is_on_bed: Bool,
+  is_marked: Bool,
   dialog: Dialog?,
 ) {
   set_time_limit(120s)
   var player = Player.new()
   cursor = Spot { column: 9, row: if is_on_bed { 1 } else { 2 } }
-  before = App { ..player.app, diary: full_diary(), cursor, is_paused, dialog }
+  marked = if is_marked { tile(9, 1) } else { none }
+  before = App { ..player.app, diary: full_diary(), cursor, is_paused, dialog, marked }
   player.session.resize((Int(small.columns), Int(small.rows)))
   for key in keyboard().filter(key => (dialog, key) != (:quit, :char('y'))) {
     player.app = before
@@ -444,7 +446,7 @@ test "on a timid crew's second afternoon, the screen tells all that has gone wro
     "10 beds are too far: try less caution, more preferred charge or a new battery.",
     "Day 1 18:10  A lettuce rotted before anyone picked it.",
     "tab robot  c/C caution  g/G generosity  p/P preferred charge  b battery (90)",
-    "arrows move  1 2 3 lay bed  x dig  space pause  f speed  d diary  ? help  q quit",
+    "arrows go  1-3 lay  x dig  m move  space pause  f speed  d diary  ? help  q quit",
   ]
   for line in lines { expect screen.contains(line) }
 }
@@ -539,4 +541,91 @@ test "the widest strip shows who charged in each of the last 24 hours" {
   }
 
   expect socket_lane(player.resize((400, 24))).0.char_list() == users.char_list()[12..]
+}
+
+// Returns the screen after pressing m at this tile.
+fn Player.press_m_at(edit self, spot: Spot) -> Text {
+  @app.cursor = spot
+  @press("m")
+}
+
+test "a bed is moved with no coins, and ripens when it would have" {
+  var player = Player.new()
+  expect player.press("2l2kkm").contains(" 0 coins")
+  expect player.press("hjm").contains("A tomato bed, worth 6 a harvest: 90% grown, muddy")
+  garden = player.app.greenhouse.garden
+  expect not garden.beds.has(tile(9, 1)) and garden.beds.size == 12 and garden.coins == 0
+  expect player.app.marked is none
+
+  unripe = player.watch(59)
+  expect unripe.starts_with("Day 1 06:59") and unripe.contains("harvest: 99% grown")
+  expect player.watch(1).contains("harvest: ripe")
+}
+
+test "a marked bed is tended as usual, and the clock and the other keys work as ever" {
+  var player = Player.new(), unmarked = Player.new()
+  _ = player.watch(3)
+  _ = player.press_m_at(tile(4, 5))
+  expect player.watch(8).contains("30 coins")
+  harvested = player.watch(1)
+  expect harvested.starts_with("Day 1 06:12") and harvested.contains("32 coins")
+
+  _ = unmarked.watch(12)
+  unmarked.app.cursor = tile(4, 5)
+  for keys in ["1", "lx", "k1", "\tCgp", "b", "f", " ", "d"] {
+    _ = player.press(keys)
+    _ = unmarked.press(keys)
+    expect player.app == App { ..unmarked.app, marked: tile(4, 5) }
+  }
+}
+
+test "a move that can't be made is refused with its reason, and the mark stays" {
+  var player = Player.new()
+  expect player.press("m").contains("There's no bed here to move.")
+  expect not player.press_m_at(tile(9, 1)).contains("no bed here")
+  refusals = [
+    (tile(7, 1), "A tomato needs more sun."),
+    (tile(10, 1), "There's a bed here already."),
+    (tile(0, 3), "The robots need this ramp"),
+  ]
+  for (spot, reason) in refusals {
+    expect player.press_m_at(spot).contains(reason)
+    expect player.app.greenhouse == Greenhouse.new() and player.app.marked == tile(9, 1)
+  }
+
+  expect player.press_m_at(tile(8, 1)).contains("A tomato bed, worth 6 a harvest: 90% grown")
+}
+
+test "Esc, m on the bed, digging it up, going back and reopening clear the mark and a refusal" {
+  var player = Player.new()
+  expect player.press("lkkmb").contains("as good as new")
+  match each("\x1b", "m", "x2", "d\ry", "reopen") {
+    "reopen" => player.app = App.reopen(player.app.name, player.app.to_save())
+    keys => _ = player.press(keys)
+  }
+
+  expect player.app.refusal is none
+  expect player.press("hjjm").contains("no bed here to move")
+}
+
+test "the mark outlasts the Esc that closes a dialog, and keys while the terminal is too small" {
+  var player = Player.new()
+  _ = player.press("lkkm")
+  match each("?", "d", "q", "shrink") {
+    "shrink" => {
+      player.session.resize((79, 24))
+      _ = player.press("m")
+    }
+    key => _ = player.press(key)
+  }
+
+  _ = player.press("\x1b")
+  _ = player.resize((80, 24))
+  expect player.press("hjjm").contains("A tomato bed, worth 6 a harvest: 90% grown")
+}
+
+test "with no mark, Esc leaves a refusal on the screen" {
+  var player = Player.new()
+  refused = player.press("m")
+  expect player.press("\x1b") == refused
 }
