@@ -41,8 +41,16 @@ table chore_glyph(chore: Chore) -> Str {
   :harvest => "$"
 }
 
-pub fn draw(edit frame: Frame, greenhouse: Greenhouse, cursor: Spot) {
+pub fn draw(edit frame: Frame, greenhouse: Greenhouse, cursor: Spot, marked: Spot?) {
   draw_glass(edit frame)
+
+  // With both warnings up, 24 rows leave none for a line of its own.
+  if marked is none {
+    draw_crop_labels(edit frame)
+  } else {
+    frame.put(floor_left, height - 1, " {wording.move_prompt} ", palette.gold)
+  }
+
   frame.put(floor_left, 0, " {wording.scoreboard(greenhouse.journal)} ", palette.plain)
   for row in 0..floor.rows {
     for column in 0..floor.columns {
@@ -54,8 +62,15 @@ pub fn draw(edit frame: Frame, greenhouse: Greenhouse, cursor: Spot) {
   for spot, planted in greenhouse.garden.beds { draw_bed(edit frame, spot, planted) }
   draw_dock(edit frame, greenhouse)
   draw_robots(edit frame, greenhouse.crew.robots)
-  put_on(edit frame, cursor, 0, "[", Style { reverse: true, bold: true })
-  put_on(edit frame, cursor, 2, "]", Style { reverse: true, bold: true })
+  bracket(edit frame, cursor, "[", "]", Style { reverse: true, bold: true })
+  if marked is some(spot) {
+    bracket(edit frame, spot, "»", "«", Style { ..palette.gold, reverse: spot == cursor })
+  }
+}
+
+fn bracket(edit frame: Frame, spot: Spot, left: Str, right: Str, style: Style) {
+  put_on(edit frame, spot, 0, left, style)
+  put_on(edit frame, spot, 2, right, style)
 }
 
 fn put_on(edit frame: Frame, spot: Spot, offset: Int, text: Str, style: Style) {
@@ -73,6 +88,9 @@ fn draw_glass(edit frame: Frame) {
   frame.put(1, height - 1, "{"─".repeat(width - 2)}╯", palette.muted)
   for row in 1..=floor.rows { frame.put(width - 1, row, "│", palette.muted) }
   for row in 0..height { frame.put(0, row, "▓", Style { color: :numbered(131) }) }
+}
+
+fn draw_crop_labels(edit frame: Frame) {
   for key, crop in Crop.all {
     frame.put(floor_left + crop.first_column * tile_width, height - 1, "┴ ", palette.muted)
     frame.append("{key + 1} ", palette.strong)

@@ -60,10 +60,11 @@ fn game(app: App) {
   header(app)
   ui.canvas(
     height: :fixed(floor_view.height),
-    (edit frame) => floor_view.draw(edit frame, app.greenhouse, app.cursor),
+    (edit frame) => floor_view.draw(edit frame, app.greenhouse, app.cursor, app.marked),
   )
   if app.refusal is some(reason) {
-    ui.label(wording.excuse(reason), style: palette.alarm)
+    note = if app.marked is none { "" } else { wording.too_far_note(app.greenhouse, app.cursor) }
+    ui.label("{wording.excuse(reason)}{note}", style: palette.alarm)
   } else {
     ui.label(wording.tile(app.greenhouse, app.cursor))
   }

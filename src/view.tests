@@ -1,5 +1,5 @@
 // A Session runs the view with no terminal.
-import ./app { Dialog }
+import ./app { Dialog, at, run_to }
 import ./diary { full_diary }
 import ./event { Event }
 import ./fixtures { tile, tiles_out }
@@ -376,7 +376,29 @@ fn Player.expect_right_warning(edit self) {
   expect not screen.contains("…") and screen.contains("b battery") and screen.contains("q quit")
 }
 
-type Step = lay(Spot) | dig_up | next_robot | turn(Dial, is_up: Bool) | buy_battery | pause | wait
+fn Player.expect_right_mark(edit self) {
+  screen = @screen()
+  spot = @app.marked else {
+    expect not screen.contains("»") and screen.contains("2 tomato from here")
+    return
+  }
+
+  cells = screen.lines()[2 + spot.row].char_list()
+  expect cells[7 + 3 * spot.column] == '»' and cells[9 + 3 * spot.column] == '«'
+  expect screen.contains("Press m to move") and screen.contains("or Esc to cancel")
+  expect @app.greenhouse.garden.beds.has(spot)
+}
+
+type Step =
+  | lay(Spot)
+  | dig_up
+  | mark_or_move(Spot?)
+  | escape
+  | next_robot
+  | turn(Dial, is_up: Bool)
+  | buy_battery
+  | pause
+  | wait
 
 fn Player.take_step(edit self, step: Step) {
   match step {
@@ -385,6 +407,8 @@ fn Player.take_step(edit self, step: Step) {
       _ = @press("1")
     }
     :dig_up => _ = @press("x")
+    :mark_or_move(spot) => _ = @press_m_at(spot else @app.cursor)
+    :escape => _ = @press("\x1b")
     :next_robot => _ = @press("\t")
     :turn(dial, is_up) => {
       (down, up) = dial_keys(dial)
@@ -409,6 +433,7 @@ test "however it's played, the warning is right after each step, and nothing is 
   for step in steps {
     player.take_step(step)
     player.expect_right_warning()
+    player.expect_right_mark()
   }
 }
 
@@ -628,4 +653,45 @@ test "with no mark, Esc leaves a refusal on the screen" {
   var player = Player.new()
   refused = player.press("m")
   expect player.press("\x1b") == refused
+}
+
+test "the mark shows without colour, under the cursor and under robots" {
+  // Basil and Clover both come to this bed.
+  var player = Player.new()
+  run_to(edit player.app, at(1, 11, 35))
+  _ = player.press_m_at(tile(5, 1))
+  _ = player.press(each("", "l"))
+  for _ in 0..20 {
+    _ = player.watch(1)
+    player.expect_right_mark()
+  }
+}
+
+test "a bed can be moved too far away, and the screen says so first" {
+  var player = Player.new()
+  _ = player.press("CCCCCCCCccccpppppppppp\t".repeat(3))
+  keys = player.screen().lines()[22..].join("\n")
+  _ = player.press_m_at(tile(10, 1))
+  expect player.is_told_too_far(17) and player.screen().contains(keys)
+  player.expect_right_mark()
+  player.expect_right_warning()
+  expect player.press("m").contains(" 1 bed is too far")
+  expect warned_of(player.press("mhm")) is none
+  expect player.app.greenhouse.garden.beds.has(tile(16, 3))
+}
+
+test "a mark, a refusal on a tile that's too far and both warnings all fit at 80 by 24" {
+  var player = Player.new()
+  player.app.save_failure = "the disk is full"
+  _ = player.press("{make_timid.repeat(3)}lkkm")
+  (keys, refusal) = each(
+    ("hhm", "A tomato needs more sun. Try farther from the wall. This tile is also too far."),
+    ("lm", "There's a bed here already. Press x to dig it up. This tile is also too far."),
+    ("jjhhhhhhhhm", "A tomato needs more sun. Try farther from the wall."),
+  )
+  screen = player.press(keys)
+  expect screen.lines()[1 + floor_view.height].trim_end() == refusal
+  expect screen.contains(wording.save_warning) and screen.contains(" Socket ")
+  player.expect_right_mark()
+  player.expect_right_warning()
 }

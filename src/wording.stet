@@ -39,6 +39,14 @@ pub fn excuse(reason: Refusal) -> Text {
   }
 }
 
+pub const move_prompt = "Press m to move the »marked« bed to the cursor, or Esc to cancel"
+
+// Returns what to add to a refusal, which hides the line about the tile.
+pub fn too_far_note(greenhouse: Greenhouse, spot: Spot) -> Str {
+  is_too_far = spot != floor.socket and reach.is_too_far(greenhouse.crew.robots, spot)
+  if is_too_far { " This tile is also too far." } else { "" }
+}
+
 // The longest of these lines take all of the screen's 80 columns.
 pub fn tile(greenhouse: Greenhouse, spot: Spot) -> Text {
   if spot == floor.socket { return "The ramp to the socket." }
