@@ -15,6 +15,7 @@ though you can still quit.
 | arrows, or `h` `j` `k` `l` | move the cursor |
 | `1` `2` `3` | lay a bed of lettuce, tomatoes or melons; the better crops grow farther from the wall |
 | `x` | dig a bed up, for a refund |
+| `m` | mark a bed, and then move it to the cursor; Esc cancels |
 | Tab | select the next robot |
 | `c`/`C`, `g`/`G`, `p`/`P` | lower/raise its caution, generosity and preferred charge |
 | `b` | buy it a new battery |
@@ -40,6 +41,14 @@ its preferred charge, less its reserve. The line about the tile under the cursor
 warning counts the beds that are. Less caution, more preferred charge or a new battery helps.
 This is only advice: you can still lay a bed there, and a robot that happens to hold more than its
 preferred charge may still go. One may also go for a lighter chore, such as watering.
+
+## Moving a bed
+Press `m` on a bed to mark it, as `»ψ«`, and `m` on another tile to move it there. That's free, and
+the bed keeps its crop, growth, water and weeds. Esc, or `m` on the marked bed, clears the mark.
+
+A robot that's on its way to the bed, or at work on it, follows and does the whole chore at the new
+tile, rebooking its turn if it has to. If no free turn would let its estimate cover that, it gives
+the chore up.
 
 ## The diary and saving
 The diary compares the last seven mornings, each of which is the garden as it was at 06:00. Going

@@ -7,7 +7,7 @@ pub type Page = first | second
 pub fn text(page: Page) -> Text {
   match page {
     :first => basics
-    :second => "{Crop.all.map(crop_line).join("\n")}\n\n{diary_and_saving}"
+    :second => "{Crop.all.map(crop_line).join("\n")}\n\n{moving}\n\n{diary_and_saving}"
   }
 }
 
@@ -18,6 +18,7 @@ fn crop_line(crop: Crop) -> Text {
 const basics = """
   Your best 24 hours earn your rank. Better crops grow farther from the
   wall, but too many beds leave them all thirsty. Digging refunds a bed.
+  To move one for free, press m on it, and then m on another tile.
 
   Caution     The reserve kept on top of every estimate. Mud, cold nights
               and old batteries all cost more than a robot expects.
@@ -35,6 +36,11 @@ const basics = """
   Strip  ▁▃▅▇ charge so far   × stranded   ░▒ booked   · socket free
 
   Everyone waiting? Prefer less charge. Socket idle? Lay more beds in reach.
+  """
+
+const moving = """
+  Moving  m marks a bed, and m again moves it, crop and all. Esc cancels.
+          A robot follows its bed, unless it can't afford the new trip.
   """
 
 const diary_and_saving = """

@@ -173,7 +173,7 @@ table dial_keys(dial: Dial) -> (Char, Char) {
 
 fn help_dialog(edit app: App, page: help.Page, is_too_small: Bool) {
   (other_page, other_title) = match page {
-    :first => (help.Page.second, "crops, the diary and saving")
+    :first => (help.Page.second, "crops, moving, the diary and saving")
     :second => (help.Page.first, "first page")
   }
 

@@ -496,7 +496,7 @@ test "the help explains the rank, too far and the soil, and still has room for i
 
 test "the help's second page gives each crop's worth and time, and explains the diary and saving" {
   var player = Player.new()
-  expect player.press("?").contains("space crops, the diary and saving")
+  expect player.press("?").contains("space crops, moving, the diary and saving")
   screen = player.press(" ")
   lines = [
     "A lettuce is worth 2 coins, and grows in 8 hours.",
@@ -507,6 +507,12 @@ test "the help's second page gives each crop's worth and time, and explains the 
     "esc back to the greenhouse",
   ]
   for line in lines { expect screen.contains(line) }
+}
+
+test "the help explains m" {
+  var player = Player.new()
+  expect player.press("?").contains("press m on it, and then m on another tile")
+  expect player.press(" ").contains("A robot follows its bed, unless")
 }
 
 test "the question on leaving is whole, with the longest name" {
