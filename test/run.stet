@@ -1,8 +1,8 @@
 // Types into the built program, PROGRAM, on a terminal of its own, and checks what it draws.
 //
 // It lays a bed on every tile, which is the largest garden there can be, and runs it at top speed.
-// Then it puts beds out of reach, and tries to dig one up while the terminal is too small. Last,
-// it reopens that garden after q, SIGTERM, SIGHUP and SIGKILL.
+// Then it moves a bed, puts beds out of reach, and tries to dig one up while the terminal is too
+// small. Last, it reopens that garden after q, SIGTERM, SIGHUP and SIGKILL.
 import exec
 import net
 import settings
@@ -66,6 +66,16 @@ fn play_largest_garden() {
   wait_for(terminal, edit screen, "withered")
   wait_for(terminal, edit screen, "Day 2")
   if screen.frame(0).text().contains(" ·  · ") { panic("the garden isn't full") }
+
+  // A bed has nowhere to go until another is dug up.
+  terminal.add("lmhm".bytes)
+  wait_for(terminal, edit screen, "There's a bed here already")
+  wait_for(terminal, edit screen, "Esc to cancel")
+  terminal.add("\x1b".bytes)
+  wait_for(terminal, edit screen, "tomato from here")
+  terminal.add("xlmhml".bytes)
+  wait_for(terminal, edit screen, "4 min from the socket")
+  terminal.add("1h".bytes)
 
   // Each robot gets 40% caution and 50% preferred charge.
   terminal.add("CCCCCCCCpppppppppp\t".repeat(3).bytes)
