@@ -108,8 +108,14 @@ Batteries
   as long as the battery has the charge for it and isn't worn out.
 
 The player's orders
-- No order moves a robot, charges it, gives it a job or changes a turn. Digging up a bed calls off
-  just the chores at that bed.
+- No order moves a robot or charges it, and none but moving a bed gives it a job or changes a turn.
+  Digging up a bed calls off just the chores at that bed.
+- A bed can be moved to just the empty tiles, other than the ramp, with enough sun for its crop. It
+  arrives as it was, and the other beds and the coins don't change. A refused move changes nothing.
+- A robot whose chore was at a moved bed has that whole chore at the new tile, and its estimate
+  covers it until its turn. Or else it gives the chore up and keeps its turn, but only if it could
+  afford it with no turn that was free both before and after the move. No other robot or turn
+  changes.
 - A battery can be bought just when the old one's health is below 100% and there are coins for it.
   It's always paid for. Like a dial, it changes only the robot that it's for.
 
@@ -135,6 +141,7 @@ The diary and saving
 - The keys, which give the orders, and the screen, the strip and the news, which show the results.
   That includes that no key changes the game while the terminal is too small, that the warning is
   shown with the exact count, and that nothing is cut off at 80 by 24.
+- The mark on a bed, what clears it, and which reason a refused move is given.
 - Which chores and turns the robots choose, that no two share a chore, and that they do trade or tow
   when they may. The proofs would allow robots that never did any of those.
 - How long a turn is. The proofs would allow every turn to be one minute, and a few really are too

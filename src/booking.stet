@@ -1,5 +1,5 @@
 // When a robot wants its turn at the socket, and for how long.
-import ./robot { Job, Robot, has_preferred_charge }
+import ./robot { Job, Robot, has_preferred_charge, is_covered }
 import ./schedule { Length, RobotId, Schedule, Turn }
 
 // About what a robot uses in a minute of driving and chores, in joules.
@@ -68,6 +68,11 @@ pub fn turn_after(schedule: Schedule, id: RobotId, robot: Robot, job: Job, now: 
 // it holds, or else that turn's length, but it takes any gap before it gives the chore up.
 pub fn turn_to_follow(schedule: Schedule, id: RobotId, robot: Robot, job: Job, now: Int) -> Turn {
   claim schedule.is_free_for(id, result)
+  claim every turn: Turn {
+    if schedule.is_free_for(id, turn) and is_covered(robot, job, turn, now) {
+      is_covered(robot, job, result, now)
+    }
+  }
 
   held = schedule.turns[id] else panic("a robot with a job always holds a turn")
   if robot.can_afford(job, held, now) { return held }

@@ -7,10 +7,10 @@ import ./floor { Spot }
 import ./garden { Garden }
 import ./rescue
 import ./robot {
-  Conditions, Job, Robot, has_carried_on, has_nearly_watered, has_paid, has_preferred_charge,
-  is_at_socket, is_covered, minutes_home,
+  Conditions, Job, Robot, has_carried_on, has_chore_at, has_nearly_watered, has_paid,
+  has_preferred_charge, is_at_socket, is_covered, minutes_home,
 }
-import ./schedule { RobotId, Schedule, robot_count }
+import ./schedule { RobotId, Schedule, Turn, robot_count }
 import ./temperament { Dial }
 import ./trade
 
@@ -57,8 +57,38 @@ pub fn Crew.drop_chores_at(edit self, spot: Spot) {
   }
 }
 
+// Whether a robot whose chore was at the moved bed has all of that chore at the new tile. It may
+// only have given it up if its estimate covers it with no turn that its friends left free. Any
+// other robot is as it was.
+pub spec fn Crew.has_followed_bed(
+  self,
+  id: RobotId,
+  before: Crew,
+  from: Spot,
+  to: Spot,
+  now: Int,
+) -> Bool {
+  (robot, was) = (@robots[id], before.robots[id])
+  has_same_turn = @schedule.turns[id] == before.schedule.turns[id]
+  if not has_chore_at(was, from) { return robot == was and has_same_turn }
+
+  held = was.job() else return false
+  job = Job { ..held.whole(), spot: to }
+  if robot.battery != was.battery or robot.temperament != was.temperament { return false }
+  if robot.state == :busy(job) { return true }
+
+  robot.state is :free and has_same_turn and every turn: Turn {
+    if before.schedule.is_free_for(id, turn) and @schedule.is_free_for(id, turn) {
+      not is_covered(was, job, turn, now)
+    }
+  }
+}
+
 // A chore at a moved bed is offered afresh, so a robot only follows if its estimate covers that.
 pub fn Crew.follow_bed(edit self, from: Spot, to: Spot, now: Int) {
+  claim every id in 0..robot_count { @has_followed_bed(id, old self, from, to, now) }
+  claim @has_covered_changes(old self, now)
+
   for id in 0..robot_count {
     if @robots[id].job() is some(job) and job.work is :chore(chore) and job.spot == from {
       moved = Job.chore(chore, to)

@@ -216,8 +216,19 @@ pub fn Greenhouse.dig_up(edit self, spot: Spot) {
 }
 
 pub fn Greenhouse.move_bed(edit self, from: Spot, to: Spot) {
+  claim succeeds
+    == ((old @garden).beds.get(from) is some(moved)
+      and to != floor.socket
+      and not (old @garden).beds.has(to)
+      and to.column >= moved.crop.first_column)
   claim if succeeds { @garden.has_moved_bed(from, to, old @garden) }
   claim if fails { identical(self, old self) }
+  claim if succeeds {
+    every id in 0..robot_count { @crew.has_followed_bed(id, old @crew, from, to, @now) }
+  }
+
+  // A move never sends a robot on a trip, or leaves it with a wait, that it can't afford.
+  claim @crew.has_covered_changes(old @crew, @now)
 
   @garden.move_bed(from, to)
   @crew.follow_bed(from, to, @now)

@@ -96,6 +96,11 @@ pub fn Schedule.opening(
   require shortest <= wanted
   claim @is_free_for(id, result)
   claim result.start >= earliest and shortest <= result.length <= wanted
+  claim every turn: Turn {
+    if turn.start >= earliest and turn.length >= shortest and @is_free_for(id, turn) {
+      result.start <= turn.start
+    }
+  }
 
   var start = earliest
   loop {
