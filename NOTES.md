@@ -90,7 +90,7 @@
 - Going back restores a morning, paused, with its strip and news, and drops the later ones. It keeps
   the best 24 hours, rank, cursor, selected robot and speed.
 - A garden reopens as it was left, with its diary, cursor, selected robot and speed, but paused, with
-  no dialog or refusal.
+  no dialog, mark or refusal.
 - The game saves each morning, on going back and on leaving. A morning's save is of 06:00 exactly, at
   any speed. It also saves as it opens, so that it can warn at once if saving is impossible.
 - From a save that fails until one succeeds, a warning takes a row from the news, and the question on

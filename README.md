@@ -79,7 +79,7 @@ Jobs
   robot that's offered such a job does accept it.
 - No robot is ever out on a job that will make it late for its turn, or on a chore at a tile
   with no bed.
-- A robot takes no chore while a stranded friend has no help coming, if the tow is within its
+- A free robot takes no chore while a stranded friend has no help coming, if the tow is within its
   generosity and fits between its reserve and its preferred charge.
 
 The socket
