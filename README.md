@@ -69,16 +69,19 @@ is a garden that's open in another game. The game then exits with 1, as it does 
 when you leave by `q`. A bad name exits with 2.
 
 ## What's proved
-These hold for every minute of the simulation (`Greenhouse.tick`) and every order that the player can
-give it, as long as nothing panics. They hold in a reopened garden too, since what they assume of a
-garden is checked whenever a save is read.
+These hold in every minute of play and after every order, as long as nothing panics. An order is
+laying, digging up or moving a bed, turning a dial, or buying a battery. They hold in a reopened
+garden too, since what they assume of a garden is checked whenever a save is read.
+
+A robot's estimate leaves out mud, cold and its battery's age. So a robot that keeps all of these
+rules can still run flat, be stranded and miss its turn.
 
 Jobs
 - A robot accepts a chore or a tow only if, by its estimate, it will be back for the turn that it
   has booked, and its charge covers all the work, the trip back, the wait and its reserve. A free
   robot that's offered such a job does accept it.
-- No robot is ever out on a job that will make it late for its turn, or on a chore at a tile
-  with no bed.
+- A robot on a job always has time to finish it and get back for its turn. A chore is always at a
+  bed.
 - A free robot takes no chore while a stranded friend has no help coming, if the tow is within its
   generosity and fits between its reserve and its preferred charge.
 
@@ -88,10 +91,11 @@ The socket
 - Once a robot has begun to charge, it goes on until its turn ends or it has its preferred charge.
   With that charge, it takes no more and gives up the turn.
 - No two robots ever hold the same minute, after any booking or trade.
-- Only a stranded robot loses its turn. A turn that's still to come is put off only if the robot's
-  estimate covers the longer wait.
-- A trade is for a friend that's at least 5 points emptier, and for a turn that hasn't begun. It
-  delays the giver by no more than its generosity, and leaves the third robot's turn alone.
+- Only a stranded robot has a turn taken away, though any robot's may be moved or shortened. A turn
+  that's still to come is put off only if the robot's estimate covers the longer wait.
+- A robot gives way in a trade only before its turn begins, and only to a friend that's at least 5
+  points emptier. Each trade delays it by no more than its generosity, in minutes, and leaves the
+  third robot's turn alone.
 
 Never getting stuck
 - A stranded robot is home within six hours, whatever the player and its friends do. No two friends
@@ -110,31 +114,35 @@ Batteries
 The player's orders
 - No order moves a robot or charges it, and none but moving a bed gives it a job or changes a turn.
   Digging up a bed calls off just the chores at that bed.
-- A bed can be moved to just the empty tiles, other than the ramp, with enough sun for its crop. It
-  arrives as it was, and the other beds and the coins don't change. A refused move changes nothing.
-- A robot whose chore was at a moved bed has that whole chore at the new tile, and its estimate
-  covers it until its turn. Or else it gives the chore up and keeps its turn, but only if it could
-  afford it with no turn that was free both before and after the move. No other robot or turn
-  changes.
-- A battery can be bought just when the old one's health is below 100% and there are coins for it.
-  It's always paid for. Like a dial, it changes only the robot that it's for.
+- A bed can be moved to any empty tile with enough sun for its crop, except the ramp, and to no
+  other. It arrives as it was, and the other beds and the coins don't change. A refused move changes
+  nothing.
+- A robot with a chore at a moved bed either follows it or gives the chore up. No other robot or
+  turn changes.
+- One that follows starts the chore again at the new tile, and its estimate covers that. Its turn
+  may be moved or shortened.
+- One that gives up keeps its turn. It gives up only if its estimate wouldn't cover the chore with
+  any turn that its friends leave free.
+- A battery can be bought if the old one's health is below 100% and there are coins for it, and not
+  otherwise. It's always paid for. Like a dial, it changes only the robot that it's for.
 
 Too far
-- A tile counts as too far just when each robot's estimate would refuse some chore there, if it left
-  the socket with exactly its preferred charge and had no wait afterwards.
+- A tile counts as too far if no robot's estimate covers the hardest chore there, and not otherwise.
+  That's for a robot that leaves the socket with its preferred charge, and has no wait afterwards.
 - No robot at the socket can afford to weed such a tile, unless it holds more than its preferred
   charge.
-- The count of beds that are too far is above zero just when there is one.
+- The count of beds that are too far is zero if there are none, and above zero if there are any.
 - Less caution, more preferred charge and a new battery never put a tile out of a robot's reach.
 
 The diary and saving
-- The diary holds one to seven mornings, each at 06:00. Adding one changes no other, and drops only
-  an eighth.
+- The diary holds one to seven mornings, each at 06:00. Adding one changes no other, except that
+  the oldest is dropped if there were seven.
 - Going back restores the chosen morning exactly, apart from the best 24 hours, which doesn't fall.
   It drops just the later mornings, and keeps the cursor, the selected robot and the speed.
-- If the bytes of a save open, they give back the garden, diary, cursor, robot and speed that they
-  were made from. That they do open is checked on every save, before the old one is replaced.
-- Reading a save, or refusing it, writes nothing but the game's folder and a lock.
+- The save's format loses nothing: if a save opens, it gives back the garden, diary, cursor, robot
+  and speed that were put in it. That it does open is checked on every save, before the old one is
+  replaced.
+- Reading a save, or refusing it, never changes it. At most that makes the game's folder and a lock.
 
 ## What's only tested
 - That the program never panics. Sums, indexes and the dials' ranges are checked at run time.
@@ -145,16 +153,17 @@ The diary and saving
 - Which chores and turns the robots choose, that no two share a chore, and that they do trade or tow
   when they may. The proofs would allow robots that never did any of those.
 - How long a turn is. The proofs would allow every turn to be one minute, and a few really are too
-  short to be of much use (see NOTES.md).
+  short to be of much use (see NOTES.md), as can happen when a robot follows a moved bed.
 - When a bed is muddy, and how a battery's percentage and health are worked out. The proofs take
   these from the code, as they do the efforts in joules and the estimate that decides whether a tow
   is within a robot's generosity.
 - That an estimate is exact on a dry floor, on a warm day, with a new battery, how much charging
   slows, and how fast a battery wears.
 - That worn-out robots can earn their way back, and that the top rank can be won.
-- The crops and the score.
+- The crops, the score, and the refund for digging a bed up.
 - That each morning gets into the diary, the figures in its row, and that a garden plays on the same
   once it's reopened or gone back to.
+- That what's saved is the game that you were playing, and that reopening puts all of it back.
 - When the game saves, that a kill or a bad disk leaves a whole save, that two games can't share a
   garden, and that a damaged save is refused, as is one that fails the further checks in NOTES.md.
 
