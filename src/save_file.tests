@@ -1,8 +1,8 @@
 // These run the real main, again and again, on one simulated machine.
 import extra/tui
 import server/scenarios {
-  HostProcess, becomes_true, main_host, read_file_bytes, run_command, set_disk_fault, start_command,
-  wait, write_file,
+  HostProcess, becomes_true, main_host, read_file_bytes, remove_file, run_command, set_disk_fault,
+  start_command, wait, write_file,
 }
 import ./app { App, at, run_to }
 import ./diary_view { day_1, day_2, day_3, day_9, rows_on }
@@ -393,5 +393,70 @@ test "a game whose files are removed makes them again with its next save" {
     main_host().run_function(() => io.remove_tree("/home/ann/.local/state/three-robots"))
     expect not window.press("d\ry").contains(save_warning) and files().has(home_save)
     expect_refused("it's open in another game")
+  })
+}
+
+type Deletion = lock | save | folder
+
+fn delete(deletion: Deletion) {
+  match deletion {
+    :lock => remove_file("{gardens}/home.lock")
+    :save => remove_file(home_save)
+    :folder => main_host().run_function(() => io.remove_tree("/home/ann/.local/state/three-robots"))
+  }
+}
+
+// Plays at normal speed, and pauses at this minute.
+fn Window.pause_at(edit self, minute: Int) {
+  if @screen().contains("PAUSED") { _ = @press(" ") }
+  while not @screen().starts_with(wording.day_and_time(minute)) { wait(100ms) }
+  expect @press(" ").starts_with("{wording.day_and_time(minute)}  warm day  PAUSED")
+}
+
+// Runs a paused game at top speed until it has saved day 2's morning, and returns the screen.
+fn Window.pause_after_next_morning(edit self) -> Text {
+  _ = @press("ff ")
+  _ = @wait_for("Day 2 07:")
+  @press(" ")
+}
+
+const saved_elsewhere =
+  "robots: the garden home wasn't saved: another game has saved it since this one began\n"
+
+test "a game whose lock was deleted doesn't save over a second game's play" {
+  set_time_limit(120s)
+  on_machine(() => {
+    var first = Window.new()
+    first.pause_at(at(1, 8, 42))
+    delete(each(Deletion.lock, :folder))
+    var second = Window.new()
+    second.pause_at(at(1, 15, 22))
+    expect second.leave(:quit) == 0
+
+    before = read_file_bytes(home_save)
+    if each(false, true) {
+      expect first.pause_after_next_morning().contains(save_warning)
+    }
+
+    expect first.leave(:quit) == 1 and first.game.stderr() == saved_elsewhere
+    expect read_file_bytes(home_save) == before
+
+    var reopened = Window.new()
+    expect reopened.screen().starts_with("Day 1 15:22")
+  })
+}
+
+test "with no second game, a garden whose files were deleted is saved again without a warning" {
+  set_time_limit(120s)
+  on_machine(() => {
+    var window = Window.new()
+    window.pause_at(at(1, 8, 42))
+    delete(each(Deletion.all))
+    screen = window.pause_after_next_morning()
+    expect not screen.contains(save_warning)
+    expect window.leave(:quit) == 0 and window.game.stderr() == ""
+
+    window = Window.new()
+    expect window.screen() == screen
   })
 }
