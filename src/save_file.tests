@@ -1,4 +1,5 @@
 // These run the real main, again and again, on one simulated machine.
+import sim
 import extra/tui
 import server/scenarios {
   HostProcess, becomes_true, main_host, read_file_bytes, remove_file, run_command, set_disk_fault,
@@ -458,5 +459,98 @@ test "with no second game, a garden whose files were deleted is saved again with
 
     window = Window.new()
     expect window.screen() == screen
+  })
+}
+
+// A running game, and what the save held when that game last read or saved it.
+type Rival { window: Window, seen: List<u8>? }
+
+fn Rival.open() -> Rival? {
+  game = start_command("", has_terminal: true)
+  if game.wait_for_exit(100ms) is not none { return none }
+  Rival { window: Window { game, pane: tui.Pane.new(80, 24, 0) }, seen: read_file_bytes(home_save) }
+}
+
+// Has it save something new, by going back or by leaving. That has to work just if it replaces
+// nothing that it hasn't seen.
+fn Rival.play_and_save(edit self, is_leaving: Bool) {
+  before = read_file_bytes(home_save)
+  _ = @window.press("\t")
+  is_saved = if is_leaving {
+    @window.leave(:quit) == 0
+  } else {
+    not @window.press("d\ry").contains(save_warning)
+  }
+
+  after = read_file_bytes(home_save)
+  expect is_saved == (before is none or before == @seen)
+  if is_saved {
+    expect after is not none and after != @seen
+    @seen = after
+  } else {
+    expect after == before
+  }
+}
+
+type RivalStep = open(after: Deletion?) | delete(Deletion) | save(nth: u8) | leave(nth: u8)
+type RivalSteps = List<RivalStep> where it.size <= 10
+
+test "whatever is deleted, and however games take turns, a save replaces only what it has seen" (
+  steps: RivalSteps,
+) {
+  set_time_limit(120s)
+  on_machine(() => {
+    var rivals: List<Rival> = [Rival.open() else panic("the first game was refused")]
+    for step in steps {
+      match step {
+        :open(deletion) => {
+          if deletion is some(files) { delete(files) }
+          if Rival.open() is some(rival) { rivals.push(rival) }
+        }
+        :delete(deletion) => delete(deletion)
+        :save(nth) if not rivals.is_empty() => rivals[nth % rivals.size].play_and_save(false)
+        :leave(nth) if not rivals.is_empty() => {
+          var rival = rivals.remove(nth % rivals.size)
+          rival.play_and_save(is_leaving: true)
+        }
+        :save(_) | :leave(_) => {}
+      }
+    }
+
+    for edit rival in rivals { rival.play_and_save(is_leaving: true) }
+  })
+}
+
+test "if a second game plays and leaves at any point in the first's save, just one of them saves" {
+  set_time_limit(120s)
+  on_machine(() => {
+    var first = Window.new()
+    _ = first.press(" l")
+    delete(:lock)
+    var second = Window.new()
+    _ = second.press("h")
+    operation = each(1..=60)
+    (first_code, second_code) =
+      sim.pause_at_file_operation(operation, 1s, () => first.leave(:quit), _ => second.leave(:quit))
+
+    if operation == 60 { expect second_code is none }  // So no operation was left out.
+    expect (first_code, second_code) is (0, none) | (0, some(1)) | (1, some(0))
+    kept = save.decode(read_file_bytes(home_save) else panic("the save is gone"))
+    expect kept.cursor.column == if first_code == 0 { 9 } else { 7 }
+  })
+}
+
+test "a game doesn't take its own save for another's, at whatever point that one failed" {
+  set_time_limit(120s)
+  on_machine(() => {
+    var window = Window.new()
+    calls = each(0..=60)
+    main_host().edit_disk(disk => disk.failing_calls = [calls])
+    _ = window.press("ld\ry")
+    was_missed = main_host().edit_disk(disk => not replace(edit disk.failing_calls, []).is_empty())
+    if calls == 60 { expect was_missed }  // So no call was left out.
+
+    _ = window.press("l")
+    expect window.leave(:quit) == 0
   })
 }
