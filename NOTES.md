@@ -1,11 +1,7 @@
 # Notes
 
 ## Open questions about the spec
-- What should a robot do if its bed is moved to a tile that its estimate doesn't cover, with any
-  turn that's free? The ticket says that robots follow, but rule 1 forbids it. Here the bed moves,
-  and that robot gives the chore up and keeps its turn.
-- May a robot change its own turn to follow its bed? The ticket doesn't say. Here it may, since it
-  would otherwise often have to give up a chore that it has the charge for.
+None.
 
 ## Rules that must always hold
 1. A robot accepts a chore only if its estimate covers the work, the trip back and the wait for its
@@ -27,7 +23,8 @@
 13. A move never makes or loses a bed, a crop or a coin, and a refused one leaves the garden and the
     robots as they were.
 14. A garden that an earlier version of the game saved still opens, with its diary.
-15. All of these hold for a reopened or restored garden too.
+15. No game saves over another's play that it never opened, lock or no lock.
+16. All of these hold for a reopened or restored garden too.
 
 ## Other rules that a player would notice
 - An estimate assumes a dry floor, a warm day and a new battery. Caution has to cover the difference,
@@ -62,7 +59,8 @@
   crop grows. A refusal then also says if the cursor's tile is too far.
 - A robot with a chore at a moved bed starts it again at the new tile. It takes the first of these
   that its estimate covers: the turn that it holds, the first free one as long once it's back, or
-  the first gap of any length. Robots choose in order, from Acorn, and no other's turn changes.
+  the first gap of any length, however short. If none will do, it gives the chore up and keeps its
+  turn. Robots choose in order, from Acorn, and no other's turn changes.
 - Robots drive over beds and past each other, a tile a minute.
 - A robot can tend a tile if its estimate for each of the three chores, from the socket and back with
   no wait, is at most its preferred charge less its reserve. That goes by its battery's present
@@ -95,8 +93,8 @@
   any speed. It also saves as it opens, so that it can warn at once if saving is impossible.
 - From a save that fails until one succeeds, a warning takes a row from the news, and the question on
   leaving says so. If the last save fails, `y` exits with 1, and Ctrl-C and signals exit as usual.
-- A game that couldn't lock its garden as it opened never saves over what another game has saved
-  since.
+- A game that couldn't lock its garden, or whose lock was deleted, takes the lock with its next save,
+  unless another game has it or has saved the garden.
 - A garden is refused if the game may not look in its folder.
 - A save is also refused if it holds what no play could lead to and the game relies on: a bed on the
   ramp or in too much shade, two robots with one chore, a turn that's over a day from the clock, news

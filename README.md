@@ -68,6 +68,16 @@ A save that can't be read, is damaged or breaks the game's rules is refused and 
 is a garden that's open in another game. The game then exits with 1, as it does if the save fails
 when you leave by `q`. A bad name exits with 2.
 
+If the lock is deleted, a second game can get in. Even so, a game never replaces what another has
+saved since it last read or saved the garden itself. Its own saves fail, for as long as that one is
+there. A garden whose files were just deleted is saved again. There are some limits:
+- The game goes by the save's bytes. If another game saves just what this one last read or saved, or
+  has tried to save since, that may be replaced. Any other change counts as another game's save, even
+  if it's damage or a copy that you put there. Move that file away, and the next save works.
+- Games on one machine take turns to check and save. A save from another machine, an older version
+  or another program can still be lost, if it comes in the instant between the two.
+- An older version whose lock was deleted doesn't check at all.
+
 ## What's proved
 These hold in every minute of play and after every order, as long as nothing panics. An order is
 laying, digging up or moving a bed, turning a dial, or buying a battery. They hold in a reopened
@@ -143,6 +153,8 @@ The diary and saving
   and speed that were put in it. That it does open is checked on every save, before the old one is
   replaced.
 - Reading a save, or refusing it, never changes it. At most that makes the game's folder and a lock.
+- The game only saves by a call that replaces the file if it's unchanged, and only once it has found
+  the file missing or recognized what it holds. Which saves it recognizes is only tested.
 
 ## What's only tested
 - That the program never panics. Sums, indexes and the dials' ranges are checked at run time.
@@ -166,6 +178,8 @@ The diary and saving
 - That what's saved is the game that you were playing, and that reopening puts all of it back.
 - When the game saves, that a kill or a bad disk leaves a whole save, that two games can't share a
   garden, and that a damaged save is refused, as is one that fails the further checks in NOTES.md.
+- That a game recognizes its own saves and no other game's, whatever is deleted, even when two save
+  at once or a save fails partway.
 
 ## Where things are in src/
 - `greenhouse` runs a minute of the simulation, over `crew`, `garden` (of `bed`s) and `journal`.

@@ -544,13 +544,26 @@ test "a game doesn't take its own save for another's, at whatever point that one
   set_time_limit(120s)
   on_machine(() => {
     var window = Window.new()
-    calls = each(0..=60)
+    calls = each(0..=100)
     main_host().edit_disk(disk => disk.failing_calls = [calls])
     _ = window.press("ld\ry")
     was_missed = main_host().edit_disk(disk => not replace(edit disk.failing_calls, []).is_empty())
-    if calls == 60 { expect was_missed }  // So no call was left out.
+    if calls == 100 { expect was_missed }  // So no call was left out.
 
     _ = window.press("l")
     expect window.leave(:quit) == 0
+  })
+}
+
+test "a signal that comes in the middle of a save doesn't make it look like another game's" {
+  set_time_limit(120s)
+  on_machine(() => {
+    var window = Window.new()
+    set_disk_fault(:slow(10ms))
+    window.game.type_text("ld\ry")
+    wait(5ms * each(1..=40))
+    _ = window.leave(:sigterm)
+    expect window.game.stderr() == ""
+    expect save.decode(read_file_bytes(home_save) else panic("the save is gone")).cursor.column == 9
   })
 }
