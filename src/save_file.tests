@@ -567,3 +567,17 @@ test "a signal that comes in the middle of a save doesn't make it look like anot
     expect save.decode(read_file_bytes(home_save) else panic("the save is gone")).cursor.column == 9
   })
 }
+
+test "on Linux, LOCALAPPDATA doesn't hide a garden" {
+  on_machine(() => {
+    var window = Window.new()
+    before = window.press(" 2")
+    expect before.starts_with("Day 1 06:00  warm day  PAUSED") and before.contains("15 coins")
+    for folder in ["/home/ann/elsewhere", `C:\Users\me\AppData\Local`] {
+      expect window.leave(:quit) == 0
+      window = Window.new("LOCALAPPDATA='{folder}'")
+      expect window.screen() == before
+      expect files() == [home_save, "{gardens}/home.lock"]
+    }
+  })
+}
