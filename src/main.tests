@@ -1,11 +1,12 @@
 // These tests run the real main on a fake terminal. Time is simulated, so waiting takes no time.
 import sockets { FakeSignals }
 import system { FakeDisk, FakeEnv, FakeLog, FakeStdin, FakeStdout }
-import unix { FakeTerminal }
+import unix { FakeProcess, FakeTerminal, OperatingSystem, Process }
 
 with Env = FakeEnv { vars: Map.of_pairs([("HOME", "/home/ann")]) },
   Fs, Disk, FileInfo, FileControl = FakeDisk.new(),
   Log = FakeLog.new(),
+  Process = FakeProcess.new(),
   Signals = FakeSignals.new(),
   Stdin = FakeStdin { input: [], stays_open: true },
   Stdout, Console = FakeStdout.new(),
@@ -46,4 +47,45 @@ test "the terminal is put back after SIGTERM" {
 test "it says so if there's no terminal" {
   Terminal.attached = false
   expect main() == 1 and Log.lines.any(line => line.contains("can't use the terminal"))
+}
+
+type RunningOn { system: OperatingSystem }
+
+RunningOn is Process {
+  fn system(self) -> OperatingSystem { @system }
+  forward pid,
+    user,
+    group,
+    identity,
+    groups,
+    is_alive,
+    resource_limit,
+    priority,
+    host_name,
+    program_name,
+    program_path,
+    uname,
+    cpu_count,
+    cpus,
+    resource_usage,
+    read_clock
+}
+
+test "gardens go in XDG_STATE_HOME, or else on Windows alone in LOCALAPPDATA, or else under HOME" {
+  run_as_written()
+  running_on = each(OperatingSystem.all)
+  (has_xdg, has_local) = (each(false, true), each(false, true))
+  if has_xdg { Env.vars["XDG_STATE_HOME"] = "/xdg" }
+  if has_local { Env.vars["LOCALAPPDATA"] = "/local" }
+  Stdin.after(1s, "qy")
+  with Process = RunningOn { system: running_on } { expect main() == 0 }
+
+  state = match (has_xdg, has_local, running_on) {
+    (true, _, _) => "/xdg"
+    (false, true, :windows) => "/local"
+    else => "/home/ann/.local/state"
+  }
+
+  expect Fs.files.keys().sorted()
+    == ["garden", "lock"].map(kind => "{state}/three-robots/home.{kind}")
 }
