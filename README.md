@@ -59,10 +59,20 @@ new garden, and any other reopens paused, as you left it. The game saves as it o
 on going back, and on leaving by `q`, Ctrl-C, SIGTERM or a closed terminal. If a save fails, the old
 one stays and you play on with a warning.
 
-Gardens are in `~/.local/state/three-robots`, or in `$XDG_STATE_HOME/three-robots` if that variable
-is set, or on Windows in `%LOCALAPPDATA%\three-robots`. The game touches no other files, and follows
-no link out of that folder. `NAME.garden` is the save, and the empty `NAME.lock` keeps a second game
-out. **To start afresh,** use a new name, or leave the game and delete `NAME.garden`.
+Gardens are in `$XDG_STATE_HOME/three-robots` if that variable is set. Otherwise they're in
+`~/.local/state/three-robots`, or on Windows in `%LOCALAPPDATA%\three-robots`. That variable counts
+only in a game that's built for Windows, so not under WSL. The game touches no other files, and
+follows no link out of that folder. `NAME.garden` is the save, and the empty `NAME.lock` keeps a
+second game out. **To start afresh,** use a new name, or leave the game and delete `NAME.garden`.
+
+**To get back a garden that was kept in the wrong place:** earlier versions went by `LOCALAPPDATA` on
+every system, and the game moves no files. Look in `$LOCALAPPDATA/three-robots`. If the variable held
+a Windows path, that's below a folder with a name like `C:\Users\me\AppData\Local`, in whichever
+folder you started the game from. Leave the game, and copy the save under a name that's unused:
+
+    mkdir -p ~/.local/state/three-robots
+    cp -i "$LOCALAPPDATA/three-robots/home.garden" ~/.local/state/three-robots/found.garden
+    tmp/main found
 
 A save that can't be read, is damaged or breaks the game's rules is refused and left untouched, as
 is a garden that's open in another game. The game then exits with 1, as it does if the save fails
@@ -180,6 +190,7 @@ The diary and saving
   garden, and that a damaged save is refused, as is one that fails the further checks in NOTES.md.
 - That a game recognizes its own saves and no other game's, whatever is deleted, even when two save
   at once or a save fails partway.
+- Which folder the gardens are in. Windows and macOS are only simulated.
 
 ## Where things are in src/
 - `greenhouse` runs a minute of the simulation, over `crew`, `garden` (of `bed`s) and `journal`.

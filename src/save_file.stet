@@ -4,6 +4,7 @@ import file_changes { Snapshot }
 import io
 import settings
 import sha256 { sha256 }
+import unix { Process }
 import ./save { Save }
 
 pub type Name = Text
@@ -121,7 +122,11 @@ fn path(name: Name) -> Path { "{folder()}/{name}.garden" }
 
 fn folder() -> Path {
   settings.path("XDG_STATE_HOME/three-robots")
-    else settings.path("LOCALAPPDATA/three-robots")
+    else windows_folder()
     else settings.path("HOME/.local/state/three-robots")
     else fail settings.invalid("HOME", "it isn't set")
+}
+
+fn windows_folder() -> Path? {
+  if Process.system() is :windows { settings.path("LOCALAPPDATA/three-robots") } else { none }
 }
