@@ -22,7 +22,7 @@ None.
 12. Being killed at any moment leaves the last whole save, which opens.
 13. A move never makes or loses a bed, a crop or a coin, and a refused one leaves the garden and the
     robots as they were.
-14. A garden that an earlier version of the game saved still opens, with its diary.
+14. A garden that an earlier version of the game saved still opens, with its diary and news.
 15. No game saves over another's play that it never opened, lock or no lock.
 16. All of these hold for a reopened or restored garden too.
 

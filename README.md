@@ -203,4 +203,4 @@ The diary and saving
 - `view` has the layout and the keys, which change an `app`. The `*_view` files draw its parts.
 
 saved/ records the layout of a save. After changing a type that's in one, run `stet accept`.
-src/golden/ has a save that an earlier version wrote, for the tests. Never write it again.
+src/golden/ has saves that earlier versions wrote, for the tests. Never write them again.

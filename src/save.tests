@@ -25,6 +25,20 @@ test "a garden reopens as it was left, but paused, and plays on as it would have
   expect encode(reopened.to_save()) == encode(app.to_save())
 }
 
+// The built game wrote this, a day after every robot was given 0% caution and 50% preferred charge.
+const earlier_save: [u8] = embed "golden/stranded.garden"
+
+test "the robots, beds and coins do just what they did in an earlier version" {
+  var app = App.new()
+  for _ in 0..3 {
+    give(edit app, [:turn(:caution, -8), :turn(:preferred_charge, -10), :next_robot])
+  }
+
+  run_to(edit app, at(2, 6))
+  earlier = decode(earlier_save).greenhouse
+  expect app.greenhouse.crew == earlier.crew and app.greenhouse.garden == earlier.garden
+}
+
 // Returns the bytes of a garden that's a minute old, so that there are few enough to try them all.
 fn small_save() -> List<u8> {
   var app = App.new()

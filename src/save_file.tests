@@ -136,6 +136,25 @@ test "a garden that an earlier version saved still opens, with its diary" {
   })
 }
 
+// A reckless crew's garden at 06:00 on day 2, as the built game saved it while every stranding had
+// the same advice.
+const save_with_stranding: [u8] = embed "golden/stranded.garden"
+
+test "a garden that an earlier version saved still has its news, and so do its mornings" {
+  on_machine(() => {
+    write_file(home_save, save_with_stranding)
+    var window = Window.new()
+    screen = window.screen()
+    expect screen.contains("Day 2 03:58  Basil ran flat and is stranded.")
+    expect screen.contains("Day 2 04:13  Acorn towed Basil home.")
+    expect rows_on(window.press("d")).size == 2 and window.press("\ry") == screen
+    expect window.leave(:quit) == 0
+
+    window = Window.new()
+    expect window.screen() == screen
+  })
+}
+
 test "a move is saved and a mark isn't, and going back undoes the move" {
   var app = App.new()
   run_to(edit app, at(2, 6))
