@@ -6,6 +6,7 @@ import ./fixtures { tile, tiles_out }
 import ./floor { Column, Spot }
 import ./greenhouse { worn_out_greenhouse }
 import ./journal { minutes_per_day }
+import ./save
 
 pub data Player { app: App, session: ui.Session }
 
@@ -700,4 +701,42 @@ test "a mark, a refusal on a tile that's too far and both warnings all fit at 80
   expect screen.contains(wording.save_warning) and screen.contains(" Socket ")
   player.expect_right_mark()
   player.expect_right_warning()
+}
+
+// Returns the items of news on the screen, oldest first.
+fn news_on(screen: Str) -> List<Text> {
+  screen.lines().filter(line => line.starts_with(" Day ")).map(line => Text(line.trim()))
+}
+
+// Goes through a save's bytes, as leaving and reopening do.
+fn Player.reopen(edit self) {
+  @app = App.reopen(@app.name, save.decode(save.encode(@app.to_save())))
+}
+
+test "a stranding's advice turns to the battery as that wears, and each item stays as it was" {
+  set_time_limit(120s)
+  var player = Player.new()
+  _ = player.resize((80, 45))
+  strandings = [
+    (at(18, 22, 16), 61, "Day 18 22:16  Acorn ran flat and is stranded. More caution would help."),
+    (at(19, 8, 43), 58, "Day 19 08:43  Acorn ran flat and is stranded. A new battery would help."),
+  ]
+  for (minute, health, item) in strandings {
+    run_to(edit player.app, minute + 1)
+    expect player.app.greenhouse.crew.robots[0].battery.health() == health
+    expect news_on(player.screen()).last() == item
+  }
+
+  expect player.press("bCCCCCCC").contains("100%     40%")
+  player.reopen()
+  for (_, _, item) in strandings { expect news_on(player.screen()).has(item) }
+}
+
+test "a stranding has no advice if the battery is healthy and there's no more caution to give" {
+  var player = Player.new()
+  _ = player.press("ccccccccpppppppppp\t".repeat(3))
+  run_to(edit player.app, at(2, 3, 57))
+  (steps, advice) = each((8, ""), (7, " More caution would help."))
+  _ = player.press("\t" + "C".repeat(steps))
+  expect news_on(player.watch(2)).last() == "Day 2 03:58  Basil ran flat and is stranded.{advice}"
 }
