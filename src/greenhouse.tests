@@ -296,3 +296,35 @@ test "a reckless crew keeps those rules for a week, as its batteries wear out" {
   for _ in 0..7 * minutes_per_day { greenhouse.tick_and_check() }
   expect greenhouse.crew.robots.all(robot => robot.battery.health() < 50)
 }
+
+// Lets one robot run flat, and compares the news with the rule and that robot as it then is.
+fn expect_right_advice(id: RobotId, caution: Caution, capacity: Capacity) {
+  var robots = [robot_with(80); 3]
+  robots[id] = Robot.new(Temperament { ..steady, caution }, Battery.new(0, capacity), tile(9, 3))
+  var greenhouse = without_beds(robots)
+  greenhouse.tick()
+
+  advice = if greenhouse.crew.robots[id].battery.health() < 60 {
+    " A new battery would help."
+  } else if caution < 40 {
+    " More caution would help."
+  } else {
+    ""
+  }
+
+  expect greenhouse.journal.news.map(item => wording.headline(item.event))
+    == ["{wording.name(id)} ran flat and is stranded.{advice}"]
+}
+
+test "any stranding's advice goes by that robot's health and caution" (
+  id: RobotId,
+  caution: Caution,
+  capacity: Capacity,
+) {
+  expect_right_advice(id, caution, capacity)
+}
+
+test "the advice counts the wear of the minute in which the robot ran flat" {
+  // Health is 59% from 88,500 joules down.
+  expect_right_advice(0, each(35, 40), each(88_490..88_550))
+}
