@@ -69,7 +69,10 @@ None.
   on the ramp.
 - While any bed is too far, a warning takes a row from the news, and says how many are and what would
   help. It follows the dials, batteries and beds at once, paused or not.
-- Each item of news has its day and time.
+- Each item of news has its day and time, and never changes afterwards.
+- The news of a stranding advises a new battery if the robot's health is below 60%, or else more
+  caution if that's below 40%, or else nothing. That goes by the robot just after it ran flat. A
+  stranding in an earlier version's save has no advice.
 - A rank is earned by the best 24 hours so far, and is never lost. The game has no end, and nothing
   in it is random.
 - A robot at the wall is "waiting" if it would plug in were the socket free, and otherwise "resting".

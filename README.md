@@ -130,6 +130,8 @@ Batteries
   it's fuller.
 - The same minute's work costs a battery more capacity if it ends below 20% than if it doesn't,
   as long as the battery has the charge for it and isn't worn out.
+- The advice that's chosen for a stranded robot is never more caution at 40%, or a new battery at
+  100% health. Which advice it is, and that it gets into the news, is only tested.
 
 The player's orders
 - No order moves a robot or charges it, and none but moving a bed gives it a job or changes a turn.
@@ -197,6 +199,7 @@ The diary and saving
   The main claims are on its type and on `tick`.
 - `robot` has the estimate, `battery` the charging and wear, and `schedule` the book of turns.
 - `booking`, `trade`, `rescue` and `chores` are the robots' choices, as pure functions.
+- An `event` is what the news tells of, and `advice` is what it suggests after a stranding.
 - `reach` says which tiles are too far. Only the screen uses it.
 - `diary` keeps the mornings. `save` turns a game into bytes and back, `soundness` checks what was
   read, and `save_file` has the files and the lock. `main` does the saving that `app` asks for.

@@ -1,5 +1,6 @@
 // The three robots and their book of turns. Each minute they plan, and then they act.
 import bytes { Bytes }
+import ./advice
 import ./booking
 import ./chores
 import ./event { Event }
@@ -395,7 +396,9 @@ fn Crew.work(edit self, id: RobotId, edit garden: Garden, is_cold: Bool, edit ev
   finished = @robots[id].act(Conditions { is_muddy: garden.is_muddy(@robots[id].spot), is_cold })
   if finished is some(job) { @finish(id, job, edit garden, edit events) }
   if @robots[id].towed_friend() is some(friend) { @robots[friend].carry_to(@robots[id].spot) }
-  if @robots[id].state is :stranded(0) { events.push(:stranded(id)) }
+  if @robots[id].state is :stranded(0) {
+    events.push(:ran_flat(id, advice.after_stranding(@robots[id])))
+  }
 
   if rescue.needs_gardener(@robots, id) {
     @robots[id].carry_to(floor.socket)

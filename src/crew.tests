@@ -117,7 +117,7 @@ test "a robot that runs flat is stranded, and gives up its turn" {
   robots = [robot_with(1, column: 9), robot_with(80), robot_with(80)]
   var scene = Scene { crew: Crew { robots, schedule: schedule_of([(9, 30)]) } }
   scene.run(10)
-  expect scene.events == [:stranded(0)] and scene.crew.robots[0].spot == tiles_out(7)
+  expect scene.events == [:ran_flat(0, :more_caution)] and scene.crew.robots[0].spot == tiles_out(7)
   expect scene.crew.schedule.turns[0] is none
 }
 
@@ -136,7 +136,7 @@ test "one of two generous friends tows a stranded robot home, where it charges" 
   expect scene.crew.robots.map(robot => robot.spot.column) == [4, 4, 0]
 
   scene.run(20)
-  expect scene.events == [:stranded(0), :towed_home(1, 0)]
+  expect scene.events == [:ran_flat(0, :more_caution), :towed_home(1, 0)]
   expect scene.crew.robots[0].battery.percent() > 40
 }
 
@@ -172,7 +172,7 @@ test "the gardener fetches a robot that's too far for its friends' generosity" {
   stingy = robot_with(80, generosity: 10)
   var scene = Scene { crew: Crew.new([robot_with(1, column: 9), stingy, stingy]) }
   scene.run(241)
-  expect scene.events == [:stranded(0)]
+  expect scene.events == [:ran_flat(0, :more_caution)]
   scene.run(1)
   expect scene.events.last() == :wheeled_home(0) and scene.crew.robots[0].is_docked()
 }
@@ -190,11 +190,21 @@ fn late_rescue(helpers: [RobotId]) -> List<Event> {
 }
 
 test "the gardener waits for a tow that's under way, and fetches both robots if it fails" {
-  expect late_rescue([1]) == [:stranded(0), :stranded(1), :wheeled_home(0), :wheeled_home(1)]
+  expect late_rescue([1]) == [
+    :ran_flat(0, :more_caution),
+    :ran_flat(1, :more_caution),
+    :wheeled_home(0),
+    :wheeled_home(1),
+  ]
 }
 
 test "a second friend finishes a tow that failed, and goes back for the first" {
-  expect late_rescue([1, 2]) == [:stranded(0), :stranded(1), :towed_home(2, 0), :towed_home(2, 1)]
+  expect late_rescue([1, 2]) == [
+    :ran_flat(0, :more_caution),
+    :ran_flat(1, :more_caution),
+    :towed_home(2, 0),
+    :towed_home(2, 1),
+  ]
 }
 
 test "a robot that goes flat at the wall isn't stranded, and keeps its turn" {

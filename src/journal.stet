@@ -31,7 +31,7 @@ pub fn Journal.record(edit self, minute: Int, readings: [Reading; robot_count], 
   var entry = Entry {
     readings,
     losses: events.count(happened => happened is :lost(_, _)),
-    strandings: events.count(happened => happened is :stranded(_)),
+    strandings: events.count(happened => happened is :ran_flat(_, _)),
   }
 
   for happened in events {

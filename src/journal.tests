@@ -25,13 +25,13 @@ test "shares are of the minutes so far" {
 
 test "only the latest news is kept" {
   var journal = Journal.new()
-  for minute in 0..50 { journal.record(minute, [resting; 3], [:stranded(0)]) }
+  for minute in 0..50 { journal.record(minute, [resting; 3], [:ran_flat(0, none)]) }
   expect journal.news.size == 20 and journal.news.last()?.minute == 49
 }
 
 test "each stranding counts for a day, even once it's out of the news" {
   var journal = Journal.new()
-  journal.record(0, [resting; 3], [:stranded(0), :stranded(1)])
+  journal.record(0, [resting; 3], [:ran_flat(0, none), :ran_flat(1, none)])
   for minute in 1..1_440 { journal.record(minute, [resting; 3], [:traded(0, 1)]) }
   expect journal.strandings_in_last_day() == 2
 

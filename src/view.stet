@@ -124,7 +124,8 @@ fn warning(greenhouse: Greenhouse) {
 fn news(items: [News]) {
   ui.with_size((_, rows) => {
     for item in items.last_items(rows) {
-      style = if item.event is :stranded(_) | :lost(_, _) { palette.alarm } else { palette.plain }
+      is_bad = item.event is :ran_flat(_, _) | :stranded(_) | :lost(_, _)
+      style = if is_bad { palette.alarm } else { palette.plain }
       time = wording.day_and_time(item.minute)
       ui.label(" {time}  {wording.headline(item.event)}", style: style)
     }

@@ -1,4 +1,5 @@
 // How the game's state is put into words.
+import ./advice { Advice }
 import ./bed { Bed, Crop }
 import ./event { Event }
 import ./floor { Spot }
@@ -117,10 +118,17 @@ pub fn headline(happened: Event) -> Text {
     :lost(crop, :withered) => "A {crop.name} withered for lack of water."
     :lost(crop, :rotted) => "A {crop.name} rotted before anyone picked it."
     :traded(asker, giver) => "{name(giver)} traded turns to let {name(asker)} charge first."
-    :stranded(id) => "{name(id)} ran flat and is stranded. More caution would help."
+    :ran_flat(id, none) | :stranded(id) => "{name(id)} ran flat and is stranded."
+    :ran_flat(id, some(advice)) =>
+      "{name(id)} ran flat and is stranded. {remedy(advice)} would help."
     :towed_home(helper, friend) => "{name(helper)} towed {name(friend)} home."
     :wheeled_home(id) => "No friend could fetch {name(id)}, so you wheeled it home."
   }
+}
+
+table remedy(advice: Advice) -> Str {
+  :new_battery  => "A new battery"
+  :more_caution => "More caution"
 }
 
 pub fn scoreboard(record: Journal) -> Text {
