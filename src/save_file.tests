@@ -8,7 +8,7 @@ import server/scenarios {
 import ./app { App, at, run_to }
 import ./diary_view { day_1, day_2, day_3, day_9, rows_on }
 import ./main
-import ./view { make_timid }
+import ./view { basil_gave_up, make_timid }
 import ./wording { save_warning }
 
 with scenarios
@@ -598,5 +598,18 @@ test "on Linux, LOCALAPPDATA doesn't hide a garden" {
       expect window.screen() == before
       expect files() == [home_save, "{gardens}/home.lock"]
     }
+  })
+}
+
+test "a garden that's left in the minute that a robot gave up reopens with that news" {
+  on_machine(() => {
+    var window = Window.new()
+    window.pause_at(at(1, 6, 1))
+    screen = window.press("hhhhjjm{"l".repeat(14)}kkkkkm")
+    expect screen.contains(basil_gave_up)
+    expect window.leave(:quit) == 0
+
+    window = Window.new()
+    expect window.screen() == screen
   })
 }

@@ -740,3 +740,35 @@ test "a stranding has no advice if the battery is healthy and there's no more ca
   _ = player.press("\t" + "C".repeat(steps))
   expect news_on(player.watch(2)).last() == "Day 2 03:58  Basil ran flat and is stranded.{advice}"
 }
+
+pub const basil_gave_up = "Day 1 06:01  Basil couldn't afford to follow its bed, and gave up."
+
+test "a robot that gives up on a moved bed is in the news at once, until that's gone back on" {
+  var player = Player.new()
+  _ = player.watch(1)
+  _ = player.press(each(" ", ""))
+  _ = player.press_m_at(tile(4, 5))
+  expect news_on(player.press_m_at(tile(18, 0))) == [basil_gave_up]
+  expect news_on(player.press("d\ry")).is_empty()
+}
+
+test "following a bed and digging one up make no news" {
+  var player = Player.new()
+  _ = player.watch(1)
+  _ = player.press_m_at(tile(4, 5))
+  (keys, doing) = each(("hhm", "off to harvest"), ("x", "heading home"))
+  expect news_on(player.press(keys)).is_empty()
+  expect wording.doing(player.app.greenhouse, 1) == doing
+}
+
+test "if one robot follows a bed and another gives up, just that one is in the news" {
+  var player = Player.new()
+  run_to(edit player.app, at(1, 11, 44))
+  before = player.app.greenhouse.journal.news.size
+  _ = player.press("CCCCCCCC\t".repeat(3))
+  _ = player.press_m_at(tile(5, 1))
+  expect news_on(player.press_m_at(tile(23, 6))).last()
+    == "Day 1 11:44  Clover couldn't afford to follow its bed, and gave up."
+  expect player.app.greenhouse.journal.news.size == before + 1
+  expect player.app.greenhouse.crew.robots[1].job()?.spot == tile(23, 6)
+}
