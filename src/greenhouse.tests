@@ -297,6 +297,60 @@ test "a reckless crew keeps those rules for a week, as its batteries wear out" {
   expect greenhouse.crew.robots.all(robot => robot.battery.health() < 50)
 }
 
+// Gives an order. Unless that digs a bed up, each robot that it leaves without its job has to be in
+// the news, and nothing else may change in the journal.
+fn Greenhouse.order_and_check_news(edit self, order: Move) {
+  before = self
+  @play(order) catch Refusal(_) {}
+  var expected = before.journal.news.map(item => (item.minute, wording.headline(item.event)))
+  for id, was in before.crew.robots {
+    if order is not :dig_up(_) and was.job() is not none and @crew.robots[id].job() is none {
+      expected.push((@now, "{wording.name(id)} couldn't afford to follow its bed, and gave up."))
+    }
+  }
+
+  expect @journal.news.map(item => (item.minute, wording.headline(item.event)))
+    == expected.last_items(20)
+  expect @journal.reading(0, 1) == before.journal.reading(0, 1) and soundness.is_playable(self)
+}
+
+test "however it's played, no order but digging costs a robot its chore without a word" (
+  moves: List<Move>,
+  row: floor.Row,
+) {
+  var greenhouse = Greenhouse.new()
+  greenhouse.tick()
+  for move in moves {
+    if move is :wait(_) { greenhouse.play(move) } else { greenhouse.order_and_check_news(move) }
+  }
+
+  // Few drawn moves are far enough for a robot to give up.
+  for id in 0..robot_count {
+    for column in 0..floor.columns {
+      var moved = copy greenhouse
+      moved.order_and_check_news(:move_bed(id, tile(column, row)))
+    }
+  }
+}
+
+test "robots that give up on one bed are in the news in order, which keeps its last 20 items" {
+  var greenhouse = Greenhouse.new(), most_quitters = 0
+  for id in 0..robot_count { greenhouse.turn_dial(id, :caution, 8) }
+  for _ in 0..6 * minutes_per_day {
+    greenhouse.tick()
+    job = greenhouse.crew.robots[2].job() else continue
+    if greenhouse.crew.robots.count(robot => robot.job()?.spot == job.spot) < 2 { continue }
+
+    var moved = copy greenhouse
+    moved.order_and_check_news(:move_bed(2, tile(23, 6)))
+    if greenhouse.journal.news.size == 20 {
+      most_quitters = max(most_quitters, moved.journal.news.count(item => item.minute == moved.now))
+    }
+  }
+
+  expect most_quitters >= 2
+}
+
 // Lets one robot run flat, and compares the news with the rule and that robot as it then is.
 fn expect_right_advice(id: RobotId, caution: Caution, capacity: Capacity) {
   var robots = [robot_with(80); 3]
