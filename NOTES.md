@@ -61,6 +61,8 @@ None.
   that its estimate covers: the turn that it holds, the first free one as long once it's back, or
   the first gap of any length, however short. If none will do, it gives the chore up and keeps its
   turn. Robots choose in order, from Acorn, and no other's turn changes.
+- Each robot that gives up on a moved bed gets an item of news at once, paused or not, with the
+  clock's time, in order from Acorn. Following a bed and digging one up make no news.
 - Robots drive over beds and past each other, a tile a minute.
 - A robot can tend a tile if its estimate for each of the three chores, from the socket and back with
   no wait, is at most its preferred charge less its reserve. That goes by its battery's present

@@ -48,7 +48,7 @@ the bed keeps its crop, growth, water and weeds. Esc, or `m` on the marked bed, 
 
 A robot that's on its way to the bed, or at work on it, follows and does the whole chore at the new
 tile, rebooking its turn if it has to. If no free turn would let its estimate cover that, it gives
-the chore up.
+the chore up, and the news says so.
 
 ## The diary and saving
 The diary compares the last seven mornings, each of which is the garden as it was at 06:00. Going

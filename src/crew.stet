@@ -86,7 +86,7 @@ pub spec fn Crew.has_followed_bed(
 }
 
 // A chore at a moved bed is offered afresh, so a robot only follows if its estimate covers that.
-pub fn Crew.follow_bed(edit self, from: Spot, to: Spot, now: Int) {
+pub fn Crew.follow_bed(edit self, from: Spot, to: Spot, now: Int, edit events: List<Event>) {
   claim every id in 0..robot_count { @has_followed_bed(id, old self, from, to, now) }
   claim @has_covered_changes(old self, now)
 
@@ -95,7 +95,11 @@ pub fn Crew.follow_bed(edit self, from: Spot, to: Spot, now: Int) {
       moved = Job.chore(chore, to)
       turn = booking.turn_to_follow(@schedule, id, @robots[id], moved, now)
       @robots[id].drop_job()
-      if @robots[id].offer(moved, turn, now) { @schedule.book(id, turn) }
+      if @robots[id].offer(moved, turn, now) {
+        @schedule.book(id, turn)
+      } else {
+        events.push(:gave_up(id))
+      }
     }
   }
 }

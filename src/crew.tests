@@ -246,8 +246,9 @@ test "to follow its bed, a robot keeps its turn, or else finds one as long, or e
     (13, 23, 40, 5),
   )
   before = crew_off_to_water(percent)
-  var crew = copy before
-  crew.follow_bed(tiles_out(4), tiles_out(column), 0)
+  var crew = copy before, events = List<Event>()
+  crew.follow_bed(tiles_out(4), tiles_out(column), 0, edit events)
+  expect events.is_empty()
   expect crew.robots[0].job() == Job.chore(:water, tiles_out(column))
   expect crew.schedule.turns[0] == Turn { start, length }
   expect crew.schedule.turns[1..] == before.schedule.turns[1..]
@@ -256,11 +257,11 @@ test "to follow its bed, a robot keeps its turn, or else finds one as long, or e
 test "a robot that can't afford to follow its bed gives the chore up, and keeps its turn" {
   // It lacks the charge for the trip, for the wait or for its reserve.
   (column, percent, caution_steps) = each((23, 30, 0), (13, 22, 0), (13, 23, 1))
-  var crew = crew_off_to_water(percent)
+  var crew = crew_off_to_water(percent), events = List<Event>()
   crew.turn_dial(0, :caution, caution_steps)
   before = crew.schedule
-  crew.follow_bed(tiles_out(4), tiles_out(column), 0)
-  expect crew.robots[0].state is :free and crew.schedule == before
+  crew.follow_bed(tiles_out(4), tiles_out(column), 0, edit events)
+  expect crew.robots[0].state is :free and crew.schedule == before and events == [:gave_up(0)]
 }
 
 test "a tow goes on if the bed under the stranded friend is moved" {
@@ -269,6 +270,6 @@ test "a tow goes on if the bed under the stranded friend is moved" {
   scene.run(each(5, 14))
   before = scene.crew
   expect before.robots[1].job()?.spot == before.robots[0].spot
-  scene.crew.follow_bed(before.robots[0].spot, tiles_out(1), scene.now)
+  scene.crew.follow_bed(before.robots[0].spot, tiles_out(1), scene.now, edit scene.events)
   expect scene.crew == before
 }

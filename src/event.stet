@@ -11,3 +11,4 @@ pub type Event =
   | stranded(RobotId)  // how earlier versions saved `ran_flat`
   | towed_home(helper: RobotId, friend: RobotId)
   | wheeled_home(RobotId)
+  | gave_up(RobotId)

@@ -231,7 +231,9 @@ pub fn Greenhouse.move_bed(edit self, from: Spot, to: Spot) {
   claim @crew.has_covered_changes(old @crew, @now)
 
   @garden.move_bed(from, to)
-  @crew.follow_bed(from, to, @now)
+  var events = List<Event>()
+  @crew.follow_bed(from, to, @now, edit events)
+  @journal.add_news(@now, events)
 }
 
 pub fn Greenhouse.turn_dial(edit self, id: RobotId, dial: Dial, steps: Int) {

@@ -35,17 +35,21 @@ pub fn Journal.record(edit self, minute: Int, readings: [Reading; robot_count], 
   }
 
   for happened in events {
-    if happened is :earned(coins) {
-      entry.coins += coins
-    } else {
-      @news.push(News { minute, event: happened })
-    }
+    if happened is :earned(coins) { entry.coins += coins }
   }
 
   @day.push_back(entry)
   if @day.size > minutes_per_day { _ = @day.pop_front() }
-  if @news.size > news_kept { @news.remove_range(0, @news.size - news_kept) }
   @best_day = max(@best_day, @coins_in_last_day())
+  @add_news(minute, events)
+}
+
+pub fn Journal.add_news(edit self, minute: Int, events: [Event]) {
+  for happened in events {
+    if happened is not :earned(_) { @news.push(News { minute, event: happened }) }
+  }
+
+  if @news.size > news_kept { @news.remove_range(0, @news.size - news_kept) }
 }
 
 pub spec fn Journal.is_same_but_for_best(self, other: Journal) -> Bool {
@@ -82,12 +86,15 @@ fn Journal.percent_of_day(self, matches: fn(Entry) -> Bool) -> Int {
   if @day.is_empty() { 0 } else { @day.count(matches) * 100 / @day.size }
 }
 
-// Whether a journal that has been read from a save could have been kept before `now`.
+// Whether a journal that has been read from a save could have been kept up to `now`. That minute
+// hasn't been played, so its only news is what the player's orders have made.
 pub fn Journal.is_sound(self, now: Int) -> Bool {
   @day.size <= minutes_per_day
     and @day.all(entry => entry.is_sound())
     and @best_day >= @coins_in_last_day()
-    and @news.all(item => 0 <= item.minute < now)
+    and @news.all(
+      item => 0 <= item.minute < now or (item.minute == now and item.event is :gave_up(_))
+    )
 }
 
 fn Entry.is_sound(self) -> Bool {

@@ -121,6 +121,7 @@ pub type Breach =
   | earnings_overflow
   | best_too_low
   | news_from_the_future
+  | gave_up_in_the_future
 
 fn RawGreenhouse.commit(edit self, breach: Breach) {
   edit basil = @crew.robots[1]
@@ -144,6 +145,7 @@ fn RawGreenhouse.commit(edit self, breach: Breach) {
     :earnings_overflow => @journal.day[0].coins = Int.max_value()
     :best_too_low => @journal.best_day = each(-1, 95)
     :news_from_the_future => @journal.news[0].minute = @now
+    :gave_up_in_the_future => @journal.news.push(News { minute: @now + 1, event: :gave_up(0) })
   }
 }
 

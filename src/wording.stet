@@ -123,6 +123,7 @@ pub fn headline(happened: Event) -> Text {
       "{name(id)} ran flat and is stranded. {remedy(advice)} would help."
     :towed_home(helper, friend) => "{name(helper)} towed {name(friend)} home."
     :wheeled_home(id) => "No friend could fetch {name(id)}, so you wheeled it home."
+    :gave_up(id) => "{name(id)} couldn't afford to follow its bed, and gave up."
   }
 }
 
