@@ -772,3 +772,26 @@ test "if one robot follows a bed and another gives up, just that one is in the n
   expect player.app.greenhouse.journal.news.size == before + 1
   expect player.app.greenhouse.crew.robots[1].job()?.spot == tile(23, 6)
 }
+
+// Returns the three cells that show this tile.
+fn Player.tile_at(edit self, spot: Spot) -> Text {
+  cells = @screen().lines()[2 + spot.row].char_list()[7 + 3 * spot.column..]
+  "{cells[0]}{cells[1]}{cells[2]}"
+}
+
+test "three robots on one tile show as a count under the cursor" {
+  var player = Player.new()
+  _ = player.watch(1)
+  expect player.tile_at(tile(1, 3)) == "ABC"
+  _ = player.press("h".repeat(7))
+  expect player.tile_at(tile(1, 3)) == "[3]"
+}
+
+test "two robots on one bed show as a count under the cursor or the mark" {
+  var player = Player.new()
+  run_to(edit player.app, at(1, 11, 47))
+  _ = player.press("hhhkk")
+  (keys, shown) = each(("", "[2]"), ("m", "»2«"), ("ml", "»2«"), ("l", "BC"))
+  _ = player.press(keys)
+  expect player.tile_at(tile(5, 1)).starts_with(shown)
+}
