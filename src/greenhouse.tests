@@ -102,7 +102,7 @@ test "two robots follow one bed, and the one that had begun does its whole chore
   expect greenhouse.run_until(garden => garden.coins == coins + 2) == "11:52"
 }
 
-fn without_beds(robots: [Robot; robot_count]) -> Greenhouse {
+pub fn without_beds(robots: [Robot; robot_count]) -> Greenhouse {
   Greenhouse { ..Greenhouse.new(), crew: Crew.new(robots), garden: Garden.empty(0) }
 }
 

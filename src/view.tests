@@ -1,10 +1,11 @@
 // A Session runs the view with no terminal.
+import arrays
 import ./app { Dialog, at, run_to }
 import ./diary { full_diary }
 import ./event { Event }
-import ./fixtures { tile, tiles_out }
+import ./fixtures { robot_with, tile, tiles_out }
 import ./floor { Column, Spot }
-import ./greenhouse { worn_out_greenhouse }
+import ./greenhouse { without_beds, worn_out_greenhouse }
 import ./journal { minutes_per_day }
 import ./save
 
@@ -794,4 +795,38 @@ test "two robots on one bed show as a count under the cursor or the mark" {
   (keys, shown) = each(("", "[2]"), ("m", "»2«"), ("ml", "»2«"), ("l", "BC"))
   _ = player.press(keys)
   expect player.tile_at(tile(5, 1)).starts_with(shown)
+}
+
+// The ramp and the three tiles beside it, which are few enough that things often share one.
+type NearColumn = Int where 0 <= it <= 3
+
+test "wherever the robots, the cursor and the mark are, each robot is shown or counted" (
+  columns: [NearColumn; 3],
+) {
+  var player = Player.new()
+  player.app.greenhouse = without_beds(arrays.map(columns, column => robot_with(80, column)))
+  for cursor in 0..=3 {
+    for marked in [none, some(1), some(2), some(3)] {
+      (player.app.cursor, player.app.marked) = (tiles_out(cursor), marked.map(at => tiles_out(at)))
+      for column in 0..=3 {
+        here = [0, 1, 2].filter(id => columns[id] == column).map(id => Text(wording.initial(id)))
+        plain = match here {
+          _ if column == 0 => "≡≡≡"
+          [] => " · "
+          [alone] => " {alone} "
+          else => here.join("").pad_end(3)
+        }
+
+        middle = if column > 0 and here.size > 1 { "{here.size}" } else { "{plain.char_list()[1]}" }
+        expect player.tile_at(tiles_out(column))
+          == if marked == column {
+            "»{middle}«"
+          } else if cursor == column {
+            "[{middle}]"
+          } else {
+            plain
+          }
+      }
+    }
+  }
 }
