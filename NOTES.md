@@ -63,7 +63,8 @@ None.
   turn. Robots choose in order, from Acorn, and no other's turn changes.
 - Each robot that gives up on a moved bed gets an item of news at once, paused or not, with the
   clock's time, in order from Acorn. Following a bed and digging one up make no news.
-- Robots drive over beds and past each other, a tile a minute.
+- Robots drive over beds and past each other, a tile a minute. Those at the ramp are drawn in their
+  bays, so the cursor shows no count there.
 - A robot can tend a tile if its estimate for each of the three chores, from the socket and back with
   no wait, is at most its preferred charge less its reserve. That goes by its battery's present
   capacity, and not by where it is, what it's doing or the charge that it holds.

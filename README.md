@@ -23,6 +23,9 @@ though you can still quit.
 | `d` | open the diary, where up and down select a morning, and Enter goes back to it |
 | `?`, `q` | help (Space turns the page), quit |
 
+Robots that share a tile show as their initials, such as `BC`. Under the cursor or the mark they
+show as a count, such as `[3]` or `»2«`.
+
 The booking strip plots each robot's charge up to now, and its booked turn after that. A column
 is five minutes, and `░` is one that the robot has only part of. A wider terminal shows more
 of the past, up to 24 hours:

@@ -61,16 +61,21 @@ pub fn draw(edit frame: Frame, greenhouse: Greenhouse, cursor: Spot, marked: Spo
 
   for spot, planted in greenhouse.garden.beds { draw_bed(edit frame, spot, planted) }
   draw_dock(edit frame, greenhouse)
-  draw_robots(edit frame, greenhouse.crew.robots)
-  bracket(edit frame, cursor, "[", "]", Style { reverse: true, bold: true })
+  robots = greenhouse.crew.robots
+  draw_robots(edit frame, robots)
+  bracket(edit frame, robots, cursor, "[", "]", Style { reverse: true, bold: true })
   if marked is some(spot) {
-    bracket(edit frame, spot, "»", "«", Style { ..palette.gold, reverse: spot == cursor })
+    bracket(edit frame, robots, spot, "»", "«", Style { ..palette.gold, reverse: spot == cursor })
   }
 }
 
-fn bracket(edit frame: Frame, spot: Spot, left: Str, right: Str, style: Style) {
+// Brackets leave room for just one robot, so any more are counted. Those at the ramp are in their
+// bays.
+fn bracket(edit frame: Frame, robots: [Robot], spot: Spot, left: Str, right: Str, style: Style) {
   put_on(edit frame, spot, 0, left, style)
   put_on(edit frame, spot, 2, right, style)
+  sharing = robots.count(robot => robot.spot == spot)
+  if sharing > 1 and spot != floor.socket { put_on(edit frame, spot, 1, "{sharing}", style) }
 }
 
 fn put_on(edit frame: Frame, spot: Spot, offset: Int, text: Str, style: Style) {

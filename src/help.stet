@@ -28,11 +28,11 @@ const basics = """
               right up hogs the socket, but far beds need the range.
   Too far     Out of reach: no robot can get there, do the hardest chore
               and get back on its preferred charge, less its reserve.
-
-  Time spent below {deep_percent}% eats a battery's health.
+  Health      Time spent below {deep_percent}% eats a battery's health.
 
   Beds   . sown   v ψ ω growing   ♣ ● ◉ ripe   ~ thirsty   ! dry   # weeds
   Soil   blue: freshly watered, and muddy   brown: damp   tan: dry
+  Robots [2] »3«: that many share the tile under the cursor or the mark
   Strip  ▁▃▅▇ charge so far   × stranded   ░▒ booked   · socket free
 
   Everyone waiting? Prefer less charge. Socket idle? Lay more beds in reach.

@@ -511,6 +511,11 @@ test "the help's second page gives each crop's worth and time, and explains the 
   for line in lines { expect screen.contains(line) }
 }
 
+test "the help explains the count of robots on a tile" {
+  var player = Player.new()
+  expect player.press("?").contains("[2] »3«: that many share the tile")
+}
+
 test "the help explains m" {
   var player = Player.new()
   expect player.press("?").contains("press m on it, and then m on another tile")
