@@ -148,6 +148,8 @@ The player's orders
   may be moved or shortened.
 - One that gives up keeps its turn. It gives up only if its estimate wouldn't cover the chore with
   any turn that its friends leave free.
+- Each robot that gives up is put in the news, with the clock's time, and a move makes no other news.
+  That it's there just once, and in order from Acorn, is only tested.
 - A battery can be bought if the old one's health is below 100% and there are coins for it, and not
   otherwise. It's always paid for. Like a dial, it changes only the robot that it's for.
 

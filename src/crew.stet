@@ -85,6 +85,10 @@ pub spec fn Crew.has_followed_bed(
   }
 }
 
+pub spec fn Crew.has_lost_job(self, id: RobotId, before: Crew) -> Bool {
+  before.robots[id].state is :busy(_) and @robots[id].state is not :busy(_)
+}
+
 // A chore at a moved bed is offered afresh, so a robot only follows if its estimate covers that.
 pub fn Crew.follow_bed(edit self, from: Spot, to: Spot, now: Int, edit events: List<Event>) {
   claim every id in 0..robot_count { @has_followed_bed(id, old self, from, to, now) }

@@ -6,7 +6,7 @@ import ./crew { Crew }
 import ./event { Event }
 import ./floor { Spot }
 import ./garden { Garden }
-import ./journal { Activity, Journal, Reading, minutes_per_day }
+import ./journal { Activity, Journal, News, Reading, minutes_per_day }
 import ./refusal { Refusal }
 import ./rescue
 import ./robot {
@@ -229,6 +229,19 @@ pub fn Greenhouse.move_bed(edit self, from: Spot, to: Spot) {
 
   // A move never sends a robot on a trip, or leaves it with a wait, that it can't afford.
   claim @crew.has_covered_changes(old @crew, @now)
+
+  // No robot loses its job to a move without a word.
+  claim every id in 0..robot_count {
+    if @crew.has_lost_job(id, old @crew) {
+      @journal.news.has(News { minute: @now, event: :gave_up(id) })
+    }
+  }
+
+  // Nor does a move make any other news.
+  claim every item in @journal.news {
+    (old @journal).news.has(item)
+      or (item.minute == @now and item.event is :gave_up(id) and @crew.has_lost_job(id, old @crew))
+  }
 
   @garden.move_bed(from, to)
   var events = List<Event>()
