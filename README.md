@@ -63,7 +63,7 @@ on going back, and on leaving by `q`, Ctrl-C, SIGTERM or a closed terminal. If a
 one stays and you play on with a warning.
 
 Gardens are in `$XDG_STATE_HOME/three-robots` if that variable is set. Otherwise they're in
-`~/.local/state/three-robots`, or on Windows in `%LOCALAPPDATA%\three-robots`. That variable counts
+`~/.local/state/three-robots`, or on Windows in `%LOCALAPPDATA%\three-robots`. LOCALAPPDATA counts
 only in a game that's built for Windows, so not under WSL. The game touches no other files, and
 follows no link out of that folder. `NAME.garden` is the save, and the empty `NAME.lock` keeps a
 second game out. **To start afresh,** use a new name, or leave the game and delete `NAME.garden`.
@@ -193,8 +193,8 @@ The diary and saving
 - That each morning gets into the diary, the figures in its row, and that a garden plays on the same
   once it's reopened or gone back to.
 - That what's saved is the game that you were playing, and that reopening puts all of it back.
-- When the game saves, that a kill or a bad disk leaves a whole save, that two games can't share a
-  garden, and that a damaged save is refused, as is one that fails the further checks in NOTES.md.
+- When the game saves, that a kill or a bad disk leaves a whole save, that the lock keeps a second
+  game out, and that a damaged save is refused, as is one that fails the further checks in NOTES.md.
 - That a game recognizes its own saves and no other game's, whatever is deleted, even when two save
   at once or a save fails partway.
 - Which folder the gardens are in. Windows and macOS are only simulated.

@@ -410,7 +410,7 @@ test "a game that couldn't lock its garden never saves over another game's" {
 test "a game whose files are removed makes them again with its next save" {
   on_machine(() => {
     var window = Window.new()
-    main_host().run_function(() => io.remove_tree("/home/ann/.local/state/three-robots"))
+    delete(:folder)
     expect not window.press("d\ry").contains(save_warning) and files().has(home_save)
     expect_refused("it's open in another game")
   })

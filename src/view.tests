@@ -1,5 +1,4 @@
 // A Session runs the view with no terminal.
-import arrays
 import ./app { Dialog, at, run_to }
 import ./diary { full_diary }
 import ./event { Event }
@@ -809,7 +808,9 @@ test "wherever the robots, the cursor and the mark are, each robot is shown or c
   columns: [NearColumn; 3],
 ) {
   var player = Player.new()
-  player.app.greenhouse = without_beds(arrays.map(columns, column => robot_with(80, column)))
+  var robots = [robot_with(80); 3]
+  for id, column in columns { robots[id] = robot_with(80, column) }
+  player.app.greenhouse = without_beds(robots)
   for cursor in 0..=3 {
     for marked in [none, some(1), some(2), some(3)] {
       (player.app.cursor, player.app.marked) = (tiles_out(cursor), marked.map(at => tiles_out(at)))
