@@ -99,6 +99,7 @@ None.
   any speed. It also saves as it opens, so that it can warn at once if saving is impossible.
 - From a save that fails until one succeeds, a warning takes a row from the news, and the question on
   leaving says so. If the last save fails, `y` exits with 1, and Ctrl-C and signals exit as usual.
+- At 80 by 24, the two warnings together leave the news no row.
 - A game that couldn't lock its garden, or whose lock was deleted, takes the lock with its next save,
   unless another game has it or has saved the garden.
 - A garden is refused if the game may not look in its folder.
