@@ -1,20 +1,12 @@
 import ./journal { minutes_per_day }
-
-pub fn at(day: Int, hour: Int, minute: Int = 0) -> Int {
-  (day - 1) * minutes_per_day + hour * 60 + minute
-}
-
-// At more than normal speed, this may go a few minutes past.
-pub fn run_to(edit app: App, minute: Int) {
-  while app.greenhouse.now < minute { app.beat() }
-}
+import ./testing/times { at, run_for, run_to }
 
 test "a morning is the garden at 06:00 exactly, at any speed" {
   var app = App.new(), expected = Greenhouse.new()
   run_to(edit app, at(1, 6, 5))
   app.speed = each(Speed.all)
   run_to(edit app, at(2, 7))
-  for _ in 0..minutes_per_day { expected.tick() }
+  run_for(edit expected, minutes_per_day)
   expect app.diary.mornings.map(morning => morning.value) == [expected, Greenhouse.new()]
 }
 

@@ -1,4 +1,4 @@
-import ./fixtures { robot_with, schedule_of, tiles_out }
+import ./testing/fixtures { robot_with, schedule_of, tiles_out }
 
 test "a robot books for when it will run low, and a cautious one books sooner and shorter" {
   expect next_turn(Schedule.new(), 0, robot_with(80), 0) == Turn { start: 80, length: 31 }

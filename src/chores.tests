@@ -1,4 +1,4 @@
-import ./fixtures { garden_with, tiles_out }
+import ./testing/fixtures { garden_with, tiles_out }
 
 fn columns(garden: Garden, taken: [Job] = []) -> List<Int> {
   ranked(garden, floor.socket, taken).map(job => Int(job.spot.column))

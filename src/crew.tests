@@ -1,5 +1,5 @@
 import ./battery { Battery }
-import ./fixtures { garden_with, robot_with, schedule_of, tiles_out }
+import ./testing/fixtures { garden_with, robot_with, schedule_of, tiles_out }
 
 type Scene { crew: Crew, garden: Garden = Garden.empty(0), now: Int = 0, events: List<Event> = [] }
 

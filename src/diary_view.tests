@@ -1,27 +1,13 @@
 // These drive the diary through the whole view, as a player would.
-import ./app { App, at, run_to }
+import ./app { App }
+import ./testing/screens { day_1, day_2, day_3, day_9, dialog_lines, rows_on }
+import ./testing/times { at, run_to }
 import ./view { Player, make_timid }
-
-// Returns the lines of the open dialog, with commas between their words.
-fn dialog_lines(screen: Str) -> List<Text> {
-  screen.lines().filter_map(line => (try line.split_text("│").get(1)).words().list().join(", "))
-}
-
-// Returns the diary's rows of mornings.
-pub fn rows_on(screen: Str) -> List<Text> {
-  dialog_lines(screen.replace("▸", " ")).filter(line => line.get(0) is some(c) and c.is_digit())
-}
 
 fn selected_day(screen: Str) -> Int? {
   line = try dialog_lines(screen).first_where(each_line => each_line.starts_with("▸"))
   line.trim_prefix("▸, ").cut(',').0.to_int()
 }
-
-// The rows of a garden that's given no orders.
-pub const day_1 = "1, 10, 0, 30, 0, 0, 0, 0%"
-pub const day_2 = "2, 10, 0, 126, 96, 0, 0, 77%"
-pub const day_3 = "3, 10, 0, 214, 88, 0, 0, 77%"
-pub const day_9 = "9, 10, 0, 760, 88, 0, 1, 75%"
 
 // The five minutes at normal speed put each 06:00 in the middle of a beat.
 fn player_at_noon_on_day_3() -> Player {

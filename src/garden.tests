@@ -1,6 +1,7 @@
 const shade = Spot { column: 7, row: 0 }
 const sun = Spot { column: 16, row: 6 }
 
+// This is for testing/fixtures, since only this module can set a garden's coins.
 pub fn with_coins(garden: Garden, coins: Size) -> Garden { Garden { ..garden, coins } }
 
 test "a bed costs its price, which digging it up refunds" {

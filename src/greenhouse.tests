@@ -1,33 +1,20 @@
-import ./app { at }
 import ./battery { Capacity, Percent }
-import ./fixtures { garden_with, robot_with, tile }
 import ./floor { Column }
-import ./garden { with_coins }
 import ./soundness
 import ./temperament { Caution, PreferredCharge }
+import ./testing/fixtures { garden_with, robot_with, tile, without_beds }
+import ./testing/times { at, run_for }
 import ./wording
 
-fn Greenhouse.run(edit self, minutes: Size) {
-  for _ in 0..minutes { @tick() }
-}
-
-pub fn new_greenhouse_at(now: Size) -> Greenhouse { Greenhouse { ..Greenhouse.new(), now } }
-
-// Returns a new game, but with batteries that are worn out, and just the coins to replace one.
-pub fn worn_out_greenhouse() -> Greenhouse {
-  start = Greenhouse.new()
-  var robots = copy start.crew.robots
-  for edit robot in robots {
-    robot = Robot.new(robot.temperament, Battery.new(10, battery.worn_out_capacity))
-  }
-
-  Greenhouse { ..start, crew: Crew.new(robots), garden: with_coins(start.garden, battery_price) }
+// This is for testing/fixtures, since only this module can put a greenhouse together.
+pub fn assemble(crew: Crew, garden: Garden, now: Size = dawn) -> Greenhouse {
+  Greenhouse { now, crew, garden, journal: Journal.new() }
 }
 
 test "the robots keep the starting garden alive on their own" {
   var greenhouse = Greenhouse.new()
   for _ in 0..3 {
-    greenhouse.run(minutes_per_day)
+    run_for(edit greenhouse, minutes_per_day)
     expect greenhouse.journal.losses_in_last_day() == 0
     expect greenhouse.journal.coins_in_last_day() >= 75
   }
@@ -44,7 +31,7 @@ test "a battery can be bought once the old one is worn and there are coins for i
   id = each(0..robot_count)
   var greenhouse = Greenhouse.new()
   expect greenhouse.buy_battery(id) fails :battery_is_new
-  greenhouse.run(2 * minutes_per_day)
+  run_for(edit greenhouse, 2 * minutes_per_day)
   greenhouse.garden = Garden.empty(89)
   expect greenhouse.buy_battery(id) fails :costs(90)
 
@@ -61,7 +48,7 @@ test "a battery can be bought once the old one is worn and there are coins for i
 
 test "a robot turns back if its bed is dug up" {
   var greenhouse = Greenhouse.new()
-  greenhouse.run(1)
+  run_for(edit greenhouse, 1)
   job = greenhouse.crew.robots[0].job() else panic("the first robot has no chore")
   greenhouse.dig_up(job.spot)
   expect greenhouse.crew.robots[0].state is :free
@@ -79,7 +66,7 @@ fn Greenhouse.run_until(edit self, is_done: fn(Garden) -> Bool) -> Text {
 
 test "a robot that's on its way to a bed follows it nearer" {
   var greenhouse = Greenhouse.new()
-  greenhouse.run(3)
+  run_for(edit greenhouse, 3)
   greenhouse.move_bed(tile(4, 5), tile(2, 5))
   expect wording.doing(greenhouse, 1) == "off to harvest" and greenhouse.garden.coins == 30
   expect greenhouse.run_until(garden => garden.coins == 32) == "06:10"
@@ -87,23 +74,19 @@ test "a robot that's on its way to a bed follows it nearer" {
 
 test "a robot that's on its way to a bed follows it farther" {
   var greenhouse = Greenhouse.new()
-  greenhouse.run(3)
+  run_for(edit greenhouse, 3)
   greenhouse.move_bed(tile(9, 5), tile(11, 5))
   expect greenhouse.run_until(garden => garden.is_muddy(tile(11, 5))) == "06:17"
 }
 
 test "two robots follow one bed, and the one that had begun does its whole chore again" {
   var greenhouse = Greenhouse.new()
-  greenhouse.run(at(1, 11, 44) - dawn)
+  run_for(edit greenhouse, at(1, 11, 44) - dawn)
   expect [1, 2].map(id => wording.doing(greenhouse, id)) == ["harvesting", "off to water"]
   coins = greenhouse.garden.coins
   greenhouse.move_bed(tile(5, 1), tile(4, 2))
   expect greenhouse.run_until(garden => garden.is_muddy(tile(4, 2))) == "11:49"
   expect greenhouse.run_until(garden => garden.coins == coins + 2) == "11:52"
-}
-
-pub fn without_beds(robots: [Robot; robot_count]) -> Greenhouse {
-  Greenhouse { ..Greenhouse.new(), crew: Crew.new(robots), garden: Garden.empty(0) }
 }
 
 test "waiting costs a quarter more from dusk" {
@@ -120,7 +103,7 @@ test "waiting costs a quarter more from dusk" {
 
 test "a robot at the wall only counts as queuing if it's low and it isn't its turn" {
   var greenhouse = without_beds([robot_with(10), robot_with(10), robot_with(80)])
-  greenhouse.run(2)
+  run_for(edit greenhouse, 2)
   expect [0, 1, 2].map(id => greenhouse.journal.reading(id, 1)?.activity)
     == [:charging, :queuing, :resting]
 }
@@ -129,7 +112,7 @@ test "a robot that needs a little more charge for a chore is shown as waiting fo
   // The chore takes 31% on top of the second robot's reserve, and the first has the socket.
   robots = [robot_with(10), robot_with(70, caution: 40), robot_with(10)]
   var greenhouse = Greenhouse { ..without_beds(robots), garden: garden_with([20]) }
-  greenhouse.run(20)
+  run_for(edit greenhouse, 20)
   expect wording.doing(greenhouse, 1) == "waiting for its turn"
   expect greenhouse.journal.queuing_percent(1) == 100
 }
@@ -188,7 +171,7 @@ test "the player is told who is stranded, and who tows them" {
 test "a crop that rots is in the news, and counts as lost" {
   // Flat robots this far out aren't home before the bed that starts ripe has rotted.
   var greenhouse = Greenhouse { ..Greenhouse.new(), crew: Crew.new([robot_with(0, column: 23); 3]) }
-  greenhouse.run(240)
+  run_for(edit greenhouse, 240)
   expect greenhouse.journal.news.last()?.event == :lost(:lettuce, :rotted)
   expect greenhouse.journal.losses_in_last_day() == 1
 }
@@ -213,7 +196,7 @@ const steady = Temperament { caution: 20, generosity: 60, preferred_charge: 85 }
 
 fn third_days_coins(temperament: Temperament) -> Int {
   var greenhouse = planted(:tomato, [8, 9, 10, 11, 12, 13], temperament)
-  greenhouse.run(3 * minutes_per_day)
+  run_for(edit greenhouse, 3 * minutes_per_day)
   greenhouse.journal.coins_in_last_day()
 }
 
@@ -229,7 +212,7 @@ test "a big garden does better on a steady rhythm than with a dial at either end
 
 test "worn-out robots can still earn a new battery from lettuce by the wall" {
   var greenhouse = planted(:lettuce, [1, 2], steady, battery.worn_out_capacity)
-  greenhouse.run(2 * minutes_per_day)
+  run_for(edit greenhouse, 2 * minutes_per_day)
   expect greenhouse.garden.coins >= 10_000 + battery_price
 }
 

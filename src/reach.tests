@@ -1,6 +1,6 @@
 import ./battery { Capacity, Percent }
-import ./fixtures { garden_with, tiles_out }
 import ./temperament { Temperament }
+import ./testing/fixtures { garden_with, tiles_out }
 
 const timid = Temperament { caution: 40, generosity: 0, preferred_charge: 50 }
 

@@ -1,6 +1,6 @@
 import ./battery
-import ./fixtures { robot_with, tiles_out }
 import ./robot { Conditions }
+import ./testing/fixtures { robot_with, tiles_out }
 
 const tow = Job.tow(0, tiles_out(22))
 

@@ -1,4 +1,4 @@
-import ./fixtures { robot_with, tiles_out }
+import ./testing/fixtures { robot_with, tiles_out }
 
 // Watering this takes 24 minutes and 25,600 joules, there and back.
 const watering = Job.chore(:water, tiles_out(10))

@@ -1,9 +1,10 @@
-import ./app { App, Orders, at, give, run_to }
+import ./app { App, Orders, give }
 import ./bed { Bed }
 import ./journal { News, Reading }
 import ./robot { Job, State }
 import ./schedule { Turn }
 import ./temperament { Temperament }
+import ./testing/times { at, run_to }
 
 test "a garden reopens as it was left, but paused, and plays on as it would have" (
   earlier: Orders,

@@ -5,10 +5,11 @@ import server/scenarios {
   HostProcess, becomes_true, main_host, read_file_bytes, remove_file, run_command, set_disk_fault,
   start_command, wait, write_file,
 }
-import ./app { App, at, run_to }
-import ./diary_view { day_1, day_2, day_3, day_9, rows_on }
+import ./app { App }
 import ./main
-import ./view { basil_gave_up, make_timid }
+import ./testing/screens { basil_gave_up, day_1, day_2, day_3, day_9, rows_on }
+import ./testing/times { at, run_to }
+import ./view { make_timid }
 import ./wording { save_warning }
 
 with scenarios

@@ -1,4 +1,4 @@
-import ./fixtures { schedule_of }
+import ./testing/fixtures { schedule_of }
 
 // Draws the first 20 minutes, with a digit for each one's holder.
 fn strip(schedule: Schedule) -> Text {

@@ -1,5 +1,6 @@
 import ./floor { Spot }
 import ./temperament { Dial, Temperament }
+import ./testing/times { run_for }
 
 // Where the line for now is at 80 columns.
 const now_column = 38
@@ -12,7 +13,7 @@ fn strip(greenhouse: Greenhouse) -> Text {
 
 fn strip_after(minutes: Size) -> Text {
   var greenhouse = Greenhouse.new()
-  for _ in 0..minutes { greenhouse.tick() }
+  run_for(edit greenhouse, minutes)
   strip(greenhouse)
 }
 
@@ -91,7 +92,7 @@ test "every minute that's booked is on the strip, and no minute looks booked twi
   minutes: u8,
 ) {
   var greenhouse = game_with(dials)
-  for _ in 0..minutes { greenhouse.tick() }
+  run_for(edit greenhouse, minutes)
 
   now = greenhouse.now
   lanes = [0, 1, 2, 3].map(nth => lane(greenhouse, nth))

@@ -1,4 +1,4 @@
-import ./fixtures { robot_with, schedule_of }
+import ./testing/fixtures { robot_with, schedule_of }
 
 const tired = robot_with(5)
 const kind = robot_with(50, generosity: 100)

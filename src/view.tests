@@ -1,12 +1,14 @@
 // A Session runs the view with no terminal.
-import ./app { Dialog, at, run_to }
-import ./diary { full_diary }
+import ./app { Dialog }
 import ./event { Event }
-import ./fixtures { robot_with, tile, tiles_out }
 import ./floor { Column, Spot }
-import ./greenhouse { without_beds, worn_out_greenhouse }
 import ./journal { minutes_per_day }
 import ./save
+import ./testing/fixtures {
+  full_diary, robot_with, tile, tiles_out, without_beds, worn_out_greenhouse,
+}
+import ./testing/screens { basil_gave_up, news_on, warned_of }
+import ./testing/times { at, run_for, run_to }
 
 pub data Player { app: App, session: ui.Session }
 
@@ -66,7 +68,7 @@ test "a refusal stays while the clock runs and its reason holds" {
 
 test "a refusal is forgotten once an order is carried out" {
   var player = Player.new()
-  for _ in 0..2 * minutes_per_day { player.app.greenhouse.tick() }
+  run_for(edit player.app.greenhouse, 2 * minutes_per_day)
   (refused, allowed) = each(("x", "1"), ("11", "x"), ("x", "b"))
   _ = player.press(refused)
   expect player.app.refusal is not none
@@ -80,7 +82,7 @@ test "a refusal is only shown while the same order would be refused for the same
   // The cursor is on an empty tile, a bed, the ramp or in full sun. After a day, only Acorn's
   // battery is worn.
   var player = Player.new()
-  for _ in 0..each(0, minutes_per_day) { player.app.greenhouse.tick() }
+  run_for(edit player.app.greenhouse, each(0, minutes_per_day))
   _ = player.press(each("", "1", "hhhhhhhh", "llllllll"))
   order = each("1", "2", "3", "x", "b", "m")
   _ = player.press(each("", "\t") + order)
@@ -220,7 +222,7 @@ test "a worn battery isn't called as good as new" {
 test "b buys a battery for the selected robot, and no other" {
   selected = each(0..3)
   var player = Player.new()
-  for _ in 0..2 * minutes_per_day { player.app.greenhouse.tick() }
+  run_for(edit player.app.greenhouse, 2 * minutes_per_day)
   coins = player.app.greenhouse.garden.coins
   _ = player.press("\t".repeat(selected) + "b")
   expect player.app.greenhouse.garden.coins == coins - battery_price
@@ -260,12 +262,12 @@ test "a rank stays after the earnings that won it have dropped out" {
     greenhouse.lay(Spot { column: 1 + bed / 7, row: bed % 7 }, :lettuce)
   }
 
-  for _ in 0..2 * minutes_per_day { greenhouse.tick() }
+  run_for(edit greenhouse, 2 * minutes_per_day)
   won = rank.earned(greenhouse.journal.best_day)
   expect won != :window_box
 
   for spot in greenhouse.garden.beds.keys() { greenhouse.dig_up(spot) }
-  for _ in 0..minutes_per_day { greenhouse.tick() }
+  run_for(edit greenhouse, minutes_per_day)
   screen = player.screen()
   expect screen.contains("Last 24 h: 0 coins") and screen.contains(won.title)
 }
@@ -315,13 +317,6 @@ test "the ramp is never too far" {
   player.app.greenhouse = worn_out_greenhouse()
   _ = player.press(make_timid.repeat(3))
   expect player.is_told_too_far(1) and not player.is_told_too_far(0)
-}
-
-// Returns the number of beds in the screen's warning, or none if it has no warning.
-fn warned_of(screen: Str) -> Int? {
-  line = try screen.lines().first_where(row => row.contains("too far:"))
-  expect line.contains("try less caution, more preferred charge or a new battery.")
-  line.trim().cut(' ').0.to_int() else panic("the warning has no count")
 }
 
 test "the warning comes once the last robot is too timid for the beds" {
@@ -708,11 +703,6 @@ test "a mark, a refusal on a tile that's too far and both warnings all fit at 80
   player.expect_right_warning()
 }
 
-// Returns the items of news on the screen, oldest first.
-fn news_on(screen: Str) -> List<Text> {
-  screen.lines().filter(line => line.starts_with(" Day ")).map(line => Text(line.trim()))
-}
-
 // Goes through a save's bytes, as leaving and reopening do.
 fn Player.reopen(edit self) {
   @app = App.reopen(@app.name, save.decode(save.encode(@app.to_save())))
@@ -745,8 +735,6 @@ test "a stranding has no advice if the battery is healthy and there's no more ca
   _ = player.press("\t" + "C".repeat(steps))
   expect news_on(player.watch(2)).last() == "Day 2 03:58  Basil ran flat and is stranded.{advice}"
 }
-
-pub const basil_gave_up = "Day 1 06:01  Basil couldn't afford to follow its bed, and gave up."
 
 test "a robot that gives up on a moved bed is in the news at once, until that's gone back on" {
   var player = Player.new()
