@@ -1,8 +1,8 @@
 // These drive the diary through the whole view, as a player would.
 import ./app { App }
+import ./testing/player { Player, make_timid }
 import ./testing/screens { day_1, day_2, day_3, day_9, dialog_lines, rows_on }
 import ./testing/times { at, run_to }
-import ./view { Player, make_timid }
 
 fn selected_day(screen: Str) -> Int? {
   line = try dialog_lines(screen).first_where(each_line => each_line.starts_with("▸"))

@@ -7,9 +7,9 @@ import server/scenarios {
 }
 import ./app { App }
 import ./main
+import ./testing/player { make_timid }
 import ./testing/screens { basil_gave_up, day_1, day_2, day_3, day_9, rows_on }
 import ./testing/times { at, run_to }
-import ./view { make_timid }
 import ./wording { save_warning }
 
 with scenarios

@@ -3,46 +3,12 @@ import ./app { Dialog }
 import ./event { Event }
 import ./floor { Column, Spot }
 import ./journal { minutes_per_day }
-import ./save
 import ./testing/fixtures {
   full_diary, robot_with, tile, tiles_out, without_beds, worn_out_greenhouse,
 }
+import ./testing/player { Player, count_beds_out_of_range, make_timid }
 import ./testing/screens { basil_gave_up, news_on, warned_of }
 import ./testing/times { at, run_for, run_to }
-
-pub data Player { app: App, session: ui.Session }
-
-pub fn Player.new() -> Player {
-  var player = Player { app: App.new(), session: ui.Session.new((80, 24)) }
-  _ = player.screen()
-  player
-}
-
-pub fn Player.screen(edit self) -> Text {
-  @session.render((edit provider) => with ui.View = edit provider { show(edit @app) }).text()
-}
-
-// Returns the screen after these keys.
-pub fn Player.press(edit self, keys: Str) -> Text {
-  @session.send_keys(keys)
-  @screen()
-}
-
-// Returns the screen once the terminal has this many columns and rows.
-pub fn Player.resize(edit self, size: (Int, Int)) -> Text {
-  @session.resize(size)
-  @screen()
-}
-
-// Returns the screen after this many beats.
-pub fn Player.watch(edit self, beats: Size) -> Text {
-  for _ in 0..beats {
-    @session.advance(beat)
-    _ = @screen()
-  }
-
-  @screen()
-}
 
 test "a bed is laid at the cursor, paid for, and refunded when it's dug up" {
   var player = Player.new()
@@ -272,19 +238,6 @@ test "a rank stays after the earnings that won it have dropped out" {
   expect screen.contains("Last 24 h: 0 coins") and screen.contains(won.title)
 }
 
-// These keys give a robot 40% caution and 50% preferred charge, and then select the next.
-pub const make_timid = "CCCCCCCCpppppppppp\t"
-
-// Moves the cursor, and returns the line about the tile that's under it.
-fn Player.point_at(edit self, spot: Spot) -> Text {
-  @app.cursor = spot
-  @screen().lines()[1 + floor_view.height]
-}
-
-fn Player.is_told_too_far(edit self, minutes: Column) -> Bool {
-  @point_at(tiles_out(minutes)).contains("too far")
-}
-
 test "every empty tile's line gives its distance, its crops and whether it's too far" {
   (timid_robots, farthest) = each((0, 26), (2, 26), (3, 1))
   var player = Player.new()
@@ -351,38 +304,6 @@ test "a new battery ends the warning before it has been charged" {
   expect not player.is_told_too_far(10) and player.is_told_too_far(11)
   expect warned_of(player.press("b")) is none
   expect player.app.greenhouse.crew.robots[0].battery.is_deeply_drained()
-}
-
-// This is a model of the rule, so it uses none of the game's own sums.
-fn count_beds_out_of_range(greenhouse: Greenhouse) -> Int {
-  greenhouse.garden.beds.count((spot, _) => {
-    driving = 2_000 * (spot.column + (spot.row - 3).abs())
-    greenhouse.crew.robots.all(robot => {
-      (capacity, dials) = (robot.battery.capacity, robot.temperament)
-      joules = capacity * dials.preferred_charge / 100 - capacity * dials.caution / 100
-      [5_600, 12_600, 9_600].any(work => driving + work > joules)
-    })
-  })
-}
-
-fn Player.expect_right_warning(edit self) {
-  screen = @screen()
-  beds = count_beds_out_of_range(@app.greenhouse)
-  expect warned_of(screen) == if beds > 0 { beds } else { none }
-  expect not screen.contains("…") and screen.contains("b battery") and screen.contains("q quit")
-}
-
-fn Player.expect_right_mark(edit self) {
-  screen = @screen()
-  spot = @app.marked else {
-    expect not screen.contains("»") and screen.contains("2 tomato from here")
-    return
-  }
-
-  cells = screen.lines()[2 + spot.row].char_list()
-  expect cells[7 + 3 * spot.column] == '»' and cells[9 + 3 * spot.column] == '«'
-  expect screen.contains("Press m to move") and screen.contains("or Esc to cancel")
-  expect @app.greenhouse.garden.beds.has(spot)
 }
 
 type Step =
@@ -575,12 +496,6 @@ test "the widest strip shows who charged in each of the last 24 hours" {
   expect socket_lane(player.resize((400, 24))).0.char_list() == users.char_list()[12..]
 }
 
-// Returns the screen after pressing m at this tile.
-fn Player.press_m_at(edit self, spot: Spot) -> Text {
-  @app.cursor = spot
-  @press("m")
-}
-
 test "a bed is moved with no coins, and ripens when it would have" {
   var player = Player.new()
   expect player.press("2l2kkm").contains(" 0 coins")
@@ -703,11 +618,6 @@ test "a mark, a refusal on a tile that's too far and both warnings all fit at 80
   player.expect_right_warning()
 }
 
-// Goes through a save's bytes, as leaving and reopening do.
-fn Player.reopen(edit self) {
-  @app = App.reopen(@app.name, save.decode(save.encode(@app.to_save())))
-}
-
 test "a stranding's advice turns to the battery as that wears, and each item stays as it was" {
   set_time_limit(120s)
   var player = Player.new()
@@ -764,12 +674,6 @@ test "if one robot follows a bed and another gives up, just that one is in the n
     == "Day 1 11:44  Clover couldn't afford to follow its bed, and gave up."
   expect player.app.greenhouse.journal.news.size == before + 1
   expect player.app.greenhouse.crew.robots[1].job()?.spot == tile(23, 6)
-}
-
-// Returns the three cells that show this tile.
-fn Player.tile_at(edit self, spot: Spot) -> Text {
-  cells = @screen().lines()[2 + spot.row].char_list()[7 + 3 * spot.column..]
-  "{cells[0]}{cells[1]}{cells[2]}"
 }
 
 test "three robots on one tile show as a count under the cursor" {
