@@ -2,11 +2,14 @@
 import sim
 import extra/tui
 import server/scenarios {
-  HostProcess, becomes_true, main_host, read_file_bytes, remove_file, run_command, set_disk_fault,
-  start_command, wait, write_file,
+  main_host, read_file_bytes, remove_file, run_command, set_disk_fault, start_command, wait,
+  write_file,
 }
 import ./app { App }
 import ./main
+import ./testing/forgery { forged_with }
+import ./testing/golden { day_2_save, stranded_save }
+import ./testing/machine { Exit, Window, files, gardens, home_save, install, on_machine }
 import ./testing/player { make_timid }
 import ./testing/screens { basil_gave_up, day_1, day_2, day_3, day_9, rows_on }
 import ./testing/times { at, run_to }
@@ -14,70 +17,7 @@ import ./wording { save_warning }
 
 with scenarios
 
-const gardens = "/home/ann/.local/state/three-robots"
-const home_save = "{gardens}/home.garden"
-
-fn on_machine(scene: fn()) {
-  scenarios.run(main.main, autostart: false, settings: ["HOME=/home/ann"], scene)
-}
-
-// A running game, and a terminal emulator that has been given the first `seen` bytes of its output.
-type Window { game: HostProcess, pane: tui.Pane, seen: Size = 0 }
-
-fn Window.new(arguments: Str = "") -> Window {
-  game = start_command(arguments, has_terminal: true)
-  var window = Window { game, pane: tui.Pane.new(80, 24, 0) }
-  _ = window.wait_for("q quit")
-  window
-}
-
-fn Window.screen(edit self) -> Text {
-  output = @game.terminal_output()
-  _ = @pane.push(output.bytes[@seen..])
-  @seen = output.size
-  @pane.frame(0).text()
-}
-
-fn Window.wait_for(edit self, words: Str) -> Text {
-  for _ in 0..600 {
-    if @screen().contains(words) { break }
-    wait(100ms)
-  }
-
-  expect @screen().contains(words)
-  @screen()
-}
-
-fn Window.press(edit self, keys: Str) -> Text {
-  @game.type_text(keys)
-  wait(100ms)
-  @screen()
-}
-
-type Exit = quit | ctrl_c | sigterm | hang_up | end_of_input | sigkill
-
-// Returns the exit code.
-fn Window.leave(self, exit: Exit) -> Int {
-  match exit {
-    :quit => @game.type_text("qy")
-    :ctrl_c => @game.type_text("\x03")
-    :sigterm => @game.signal(:term)
-    :hang_up => @game.signal(:hup)
-    :end_of_input => @game.close_input()
-    :sigkill => @game.signal(:kill)
-  }
-
-  @game.wait_for_exit(10s) else panic("it didn't exit")
-}
-
 const saving_exits = [Exit.quit, :ctrl_c, :sigterm, :hang_up, :end_of_input]
-
-// Saves a game that was played outside the scene, which is much quicker.
-fn install(app: App) {
-  write_file("{gardens}/{app.name}.garden", save.encode(app.to_save()))
-}
-
-fn files() -> List<Text> { main_host().edit_disk(disk => disk.files.keys()).sorted() }
 
 test "a garden is saved however it's left, on a terminal of any size" {
   on_machine(() => {
@@ -124,12 +64,9 @@ test "a garden that's left in the middle of a rescue carries on with it, and has
   })
 }
 
-// An untouched garden at 06:00 on day 2, as the built game saved it before beds could be moved.
-const earlier_save: [u8] = embed "golden/day_2.garden"
-
 test "a garden that an earlier version saved still opens, with its diary" {
   on_machine(() => {
-    write_file(home_save, earlier_save)
+    write_file(home_save, day_2_save)
     var window = Window.new()
     expect window.screen().starts_with("Day 2 06:00") and window.screen().contains("126 coins")
     expect rows_on(window.press("d")) == [day_2, day_1]
@@ -137,13 +74,9 @@ test "a garden that an earlier version saved still opens, with its diary" {
   })
 }
 
-// A reckless crew's garden at 06:00 on day 2, as the built game saved it while every stranding had
-// the same advice.
-const save_with_stranding: [u8] = embed "golden/stranded.garden"
-
 test "a garden that an earlier version saved still has its news, and so do its mornings" {
   on_machine(() => {
-    write_file(home_save, save_with_stranding)
+    write_file(home_save, stranded_save)
     var window = Window.new()
     screen = window.screen()
     expect screen.contains("Day 2 03:58  Basil ran flat and is stranded.")
@@ -160,7 +93,7 @@ test "a move is saved and a mark isn't, and going back undoes the move" {
   var app = App.new()
   run_to(edit app, at(2, 6))
   on_machine(() => {
-    if each(true, false) { install(app) } else { write_file(home_save, earlier_save) }
+    if each(true, false) { install(app) } else { write_file(home_save, day_2_save) }
     var window = Window.new()
     morning = window.screen()
     moved = window.press("llkkmhhjjm")
@@ -221,7 +154,7 @@ test "a damaged save is refused, and left as it was" {
 
 test "a save that breaks a rule is refused, and left as it was" {
   on_machine(() => {
-    write_file(home_save, save.forged_with(each(:minute_held_twice, :chore_with_no_bed)))
+    write_file(home_save, forged_with(each(:minute_held_twice, :chore_with_no_bed)))
     expect_refused("its save breaks the game's rules")
   })
 }
@@ -248,14 +181,6 @@ test "a name can be 1 to 20 letters and digits, and XDG_STATE_HOME comes before 
     expect Window.new("XDG_STATE_HOME=/state {name}").leave(:quit) == 0
     expect files() == ["/state/three-robots/{name}.garden", "/state/three-robots/{name}.lock"]
   })
-}
-
-// Opens the garden at home, having run it untouched to this minute.
-fn Window.open_at(minute: Int) -> Window {
-  var app = App.new()
-  run_to(edit app, minute)
-  install(app)
-  Window.new()
 }
 
 fn Window.kill_and_reopen(edit self) -> Text {
@@ -425,13 +350,6 @@ fn delete(deletion: Deletion) {
     :save => remove_file(home_save)
     :folder => main_host().run_function(() => io.remove_tree("/home/ann/.local/state/three-robots"))
   }
-}
-
-// Plays at normal speed, and pauses at this minute.
-fn Window.pause_at(edit self, minute: Int) {
-  if @screen().contains("PAUSED") { _ = @press(" ") }
-  while not @screen().starts_with(wording.day_and_time(minute)) { wait(100ms) }
-  expect @press(" ").starts_with("{wording.day_and_time(minute)}  warm day  PAUSED")
 }
 
 // Runs a paused game at top speed until it has saved day 2's morning, and returns the screen.
