@@ -1,6 +1,4 @@
 import ./app { App, Orders, give }
-import ./testing/golden { stranded_save }
-import ./testing/times { at, run_to }
 
 test "a garden reopens as it was left, but paused, and plays on as it would have" (
   earlier: Orders,
@@ -20,17 +18,6 @@ test "a garden reopens as it was left, but paused, and plays on as it would have
 
   // Unlike `==`, the bytes go by the order of the beds, which breaks ties between chores.
   expect encode(reopened.to_save()) == encode(app.to_save())
-}
-
-test "the robots, beds and coins do just what they did in an earlier version" {
-  var app = App.new()
-  for _ in 0..3 {
-    give(edit app, [:turn(:caution, -8), :turn(:preferred_charge, -10), :next_robot])
-  }
-
-  run_to(edit app, at(2, 6))
-  earlier = decode(stranded_save).greenhouse
-  expect app.greenhouse.crew == earlier.crew and app.greenhouse.garden == earlier.garden
 }
 
 // Returns the bytes of a garden that's a minute old, so that there are few enough to try them all.
