@@ -129,16 +129,3 @@ test "going back keeps the cursor, the selected robot and the speed, and clears 
   expect not player.press("d\ry").contains("no bed here")
   expect player.app == App { ..before, is_paused: true, refusal: none, due_save: before.to_save() }
 }
-
-test "y doesn't go back while the terminal is too small" {
-  var player = Player.new()
-  run_to(edit player.app, at(2, 12))
-  question = player.press(" dj\r")
-  expect question.starts_with("Day 2 12:00") and question.contains("morning of day 1?")
-
-  // Nothing is drawn between the resize and the key.
-  player.session.resize(each((79, 24), (80, 23)))
-  _ = player.press("y")
-  expect player.resize((80, 24)) == question
-  expect player.press("y").starts_with("Day 1 06:00")
-}

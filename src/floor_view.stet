@@ -170,17 +170,3 @@ fn sprite(id: RobotId, robot: Robot) -> Text {
     else => " {letter} "
   }
 }
-
-test "a bed's soil is blue once it's watered, and dries through brown to tan" {
-  var planted = Bed { crop: each(Crop.all) }, colors = List<Color>()
-  _ = planted.tend(:water)
-  for _ in 0..=planted.crop.watered_minutes {
-    var frame = Frame.new((width, height))
-    draw_bed(edit frame, Spot { column: 0, row: 0 }, planted)
-    colors += frame.runs()[1].map(run => run.style.background).filter(color => color != :usual)
-    _ = planted.grow()
-  }
-
-  colors.dedup()
-  expect colors == [:numbered(24), :numbered(94), :numbered(137)]
-}

@@ -1,5 +1,8 @@
 import ./floor { Spot }
 import ./greenhouse { Greenhouse, battery_price }
+import ./journal { minutes_per_day }
+import ./testing/player { Player }
+import ./testing/times { run_for }
 
 // Plays six days: it buys up to 28 melon beds as the coins come in, clears the first beds to free
 // the robots, and replaces batteries early.
@@ -43,4 +46,21 @@ test "the top rank can be won, by a garden that falls short if the dials are lef
   }
 
   expect rank_from_melons(greenhouse) == :crystal_palace
+}
+
+test "a rank stays after the earnings that won it have dropped out" {
+  var player = Player.new()
+  edit greenhouse = player.app.greenhouse
+  for bed in 0..14 {
+    greenhouse.lay(Spot { column: 1 + bed / 7, row: bed % 7 }, :lettuce)
+  }
+
+  run_for(edit greenhouse, 2 * minutes_per_day)
+  won = earned(greenhouse.journal.best_day)
+  expect won != :window_box
+
+  for spot in greenhouse.garden.beds.keys() { greenhouse.dig_up(spot) }
+  run_for(edit greenhouse, minutes_per_day)
+  screen = player.screen()
+  expect screen.contains("Last 24 h: 0 coins") and screen.contains(won.title)
 }

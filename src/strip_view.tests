@@ -1,5 +1,6 @@
 import ./floor { Spot }
 import ./temperament { Dial, Temperament }
+import ./testing/player { Player }
 import ./testing/times { run_for }
 
 // Where the line for now is at 80 columns.
@@ -154,4 +155,42 @@ test "every minute that a robot charged or lay stranded is on the strip" (
 test "that holds for a reckless crew, which keeps getting stranded" {
   reckless = Temperament { caution: 0, generosity: 100, preferred_charge: 70 }
   expect check_past([reckless; 3], 3 * 24 * 60) >= 5
+}
+
+// Returns the past and the future of the socket's lane.
+fn socket_lane(screen: Str) -> (Text, Text) {
+  line = screen.lines().first_where(row => row.starts_with(" Socket ")) else panic("no strip")
+  (past, some(rest)) = line.trim_prefix(" Socket ").cut_text("┃") else panic("no line for now")
+  (past, rest.cut_text(" busy").0)
+}
+
+test "each column beyond 80 goes to the strip's past, up to 24 hours" {
+  var player = Player.new()
+  for _ in 0..400 { player.app.beat() }
+  narrow = player.screen()
+  for (columns, cells) in [(80, 30), (81, 31), (120, 70), (338, 288), (339, 288), (400, 288)] {
+    wide = player.resize((columns, 24))
+    (past, future) = socket_lane(wide)
+    expect past.char_count() == cells and past.ends_with(socket_lane(narrow).0)
+    expect future.char_count() == 30 and future == socket_lane(narrow).1
+    expect wide.lines()[..15] == narrow.lines()[..15]
+  }
+}
+
+test "the widest strip shows who charged in each of the last 24 hours" {
+  var player = Player.new(), users = ""
+  for _ in 0..25 * 12 {
+    var user: Str? = none
+    for _ in 0..5 {
+      before = player.app.greenhouse.crew.robots
+      player.app.beat()
+      for id, robot in player.app.greenhouse.crew.robots {
+        if robot.battery.charge > before[id].battery.charge { user = user else wording.initial(id) }
+      }
+    }
+
+    users.add(user else "·")
+  }
+
+  expect socket_lane(player.resize((400, 24))).0.char_list() == users.char_list()[12..]
 }

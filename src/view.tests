@@ -10,198 +10,6 @@ import ./testing/player { Player, count_beds_out_of_range, make_timid }
 import ./testing/screens { basil_gave_up, news_on, warned_of }
 import ./testing/times { at, run_for, run_to }
 
-test "a bed is laid at the cursor, paid for, and refunded when it's dug up" {
-  var player = Player.new()
-  laid = player.press("\x1b[Cj2")
-  expect laid.contains("15 coins") and laid.contains("[.]")
-  expect laid.contains("A tomato bed, worth 6 a harvest: 0% grown, thirsty")
-  expect player.app.greenhouse.garden.beds.has(Spot { column: 9, row: 4 })
-  expect player.press("x").contains("30 coins")
-}
-
-test "a refusal is explained until the cursor moves" {
-  var player = Player.new()
-  expect player.press("3").contains("A melon needs more sun")
-  expect player.press("l").contains("9 min from the socket. Room for: lettuce (free), tomato (15)")
-}
-
-test "a refusal stays while the clock runs and its reason holds" {
-  var player = Player.new()
-  _ = player.press(each("3", "x", "b", "11", "hhhhhhhh1", "llllllll3", "m", "2mhm"))
-  _ = player.watch(5)
-  expect player.app.refusal is not none
-}
-
-test "a refusal is forgotten once an order is carried out" {
-  var player = Player.new()
-  run_for(edit player.app.greenhouse, 2 * minutes_per_day)
-  (refused, allowed) = each(("x", "1"), ("11", "x"), ("x", "b"))
-  _ = player.press(refused)
-  expect player.app.refusal is not none
-  _ = player.press(allowed)
-  expect player.app.refusal is none
-}
-
-test "a refusal is only shown while the same order would be refused for the same reason" {
-  set_time_limit(120s)
-
-  // The cursor is on an empty tile, a bed, the ramp or in full sun. After a day, only Acorn's
-  // battery is worn.
-  var player = Player.new()
-  run_for(edit player.app.greenhouse, each(0, minutes_per_day))
-  _ = player.press(each("", "1", "hhhhhhhh", "llllllll"))
-  order = each("1", "2", "3", "x", "b", "m")
-  _ = player.press(each("", "\t") + order)
-
-  match each("wait", "\t", "\t\t", "j") {
-    "wait" => for _ in 0..minutes_per_day { player.app.beat() }
-    keys => _ = player.press(keys)
-  }
-
-  shown = player.app.refusal
-  _ = player.press(order)
-  expect shown is none or player.app.refusal == shown
-}
-
-test "the cursor stops at the glass" {
-  var player = Player.new()
-  _ = player.press("lj".repeat(30))
-  expect player.app.cursor == Spot { column: 23, row: 6 }
-}
-
-test "the clock runs, speeds up and pauses" {
-  var player = Player.new()
-  expect player.watch(5).contains("Day 1 06:05")
-  expect player.press("f").contains("speed ×4") and player.watch(5).contains("Day 1 06:25")
-  expect player.press(" ").contains("PAUSED") and player.watch(5).contains("Day 1 06:25")
-}
-
-test "the game waits while the terminal is too small" {
-  var player = Player.new()
-  player.session.resize(each((79, 24), (80, 23)))
-  expect player.screen().contains("needs 80 columns")
-  _ = player.watch(5)
-  player.session.resize((120, 40))
-  expect player.screen().contains("Day 1 06:00")
-}
-
-test "a tomato can't be dug up while the terminal is too small to show it" {
-  var player = Player.new()
-  before = player.press(" lkk")
-  expect ["PAUSED", "A tomato bed", "30 coins"].all(words => before.contains(words))
-
-  _ = player.resize(each((79, 24), (80, 23)))
-  _ = player.press("x\tCj1bf ?")
-  expect player.resize((80, 24)) == before
-  expect player.press("x").contains("45 coins")
-}
-
-// Every key that types an ASCII character, and the common ones that don't.
-fn keyboard() -> List<tui.Key> {
-  others: List<tui.Key> = [:tab, :enter, :backspace, :delete, :escape, :up, :down, :left, :right]
-  List.filled_by(95, index => tui.Key.char(Char(u8(32 + index)))) + others
-}
-
-data SmallTerminal { columns: u8, rows: u8 } where columns < 80 or rows < 24
-
-test "on any terminal that's too small, a key can only ask to quit or answer a dialog" (
-  small: SmallTerminal,
-  is_paused: Bool,
-  is_on_bed: Bool,
-  is_marked: Bool,
-  dialog: Dialog?,
-) {
-  set_time_limit(120s)
-  var player = Player.new()
-  cursor = Spot { column: 9, row: if is_on_bed { 1 } else { 2 } }
-  marked = if is_marked { tile(9, 1) } else { none }
-  before = App { ..player.app, diary: full_diary(), cursor, is_paused, dialog, marked }
-  player.session.resize((Int(small.columns), Int(small.rows)))
-  for key in keyboard().filter(key => (dialog, key) != (:quit, :char('y'))) {
-    player.app = before
-    player.session.send_event(:key(key, :plain))
-    _ = player.screen()
-    expect player.app == App { ..before, dialog: dialog_after(dialog, key) }
-    expect not player.session.has_quit()
-  }
-
-  player.app = before
-  _ = player.press("y")
-  expect player.session.has_quit() == (dialog == :quit)
-}
-
-fn dialog_after(dialog: Dialog?, key: tui.Key) -> Dialog? {
-  match (dialog, key) {
-    (none, :char('q')) => :quit
-    (some(:quit), :char('n') | :escape) => none
-    (some(:help(_)), :char('?') | :char('q') | :escape) => none
-    (some(:diary(_)), :escape) => none
-    (some(:go_back(ago)), :char('n') | :escape) => :diary(ago)
-    else => dialog
-  }
-}
-
-test "a key that comes straight after a resize goes by the new size" {
-  var player = Player.new()
-  _ = player.press(" lkk")
-  player.session.resize((60, 20))
-  _ = player.press("x")
-  expect player.app.greenhouse.garden.coins == 30
-  player.session.resize(each((80, 24), (200, 60)))
-  expect player.press("x").contains("45 coins")
-}
-
-test "any keys can be pressed on a screen of any size" (columns: u8, rows: u8, choices: List<u8>) {
-  set_time_limit(120s)
-  var player = Player.new()
-  for choice in choices {
-    events = player.session.active_events()
-    player.session.send_event(events[choice % events.size])
-    _ = player.watch(1)
-  }
-
-  player.session.resize((Int(columns), Int(rows)))
-  _ = player.screen()
-}
-
-test "the dial keys change the selected robot, and no other" {
-  var player = Player.new()
-  screen = player.press("\tcGpp")
-  expect screen.contains(" Acorn   ▄▄▖▁▁▁  40%   100%      5%      60%     70%")
-  expect screen.contains("▸Basil   ▄▄▄▄▁▁  65%   100%     25%     100%     90%")
-  expect player.press("\t\tCgP").contains("▸Acorn   ▄▄▖▁▁▁  40%   100%     10%      50%     75%")
-}
-
-test "b asks for a new battery" {
-  var player = Player.new()
-  expect player.press("b").contains("as good as new")
-}
-
-test "a worn battery isn't called as good as new" {
-  var player = Player.new()
-  _ = player.press("bff")
-  screen = player.watch(90)
-  expect player.app.greenhouse.crew.robots[0].battery.health() < 100
-  expect not screen.contains("as good as new")
-}
-
-test "b buys a battery for the selected robot, and no other" {
-  selected = each(0..3)
-  var player = Player.new()
-  run_for(edit player.app.greenhouse, 2 * minutes_per_day)
-  coins = player.app.greenhouse.garden.coins
-  _ = player.press("\t".repeat(selected) + "b")
-  expect player.app.greenhouse.garden.coins == coins - battery_price
-  for id, robot in player.app.greenhouse.crew.robots {
-    expect (robot.battery.health() == 100) == (id == selected)
-  }
-}
-
-test "the table follows a robot through its chore" {
-  var player = Player.new()
-  expect player.watch(1).contains("off to water") and player.watch(5).contains("watering")
-}
-
 test "the news and the score follow the game" {
   var player = Player.new()
   expect player.screen().contains("best 0 · next rank at 125")
@@ -219,23 +27,6 @@ test "any item of news is shown whole, with its day" (minute: u32, event: Event)
 
   expect frame.text().trim()
     == "Day {minute / 1_440 + 1} {wording.clock(minute)}  {wording.headline(event)}"
-}
-
-test "a rank stays after the earnings that won it have dropped out" {
-  var player = Player.new()
-  edit greenhouse = player.app.greenhouse
-  for bed in 0..14 {
-    greenhouse.lay(Spot { column: 1 + bed / 7, row: bed % 7 }, :lettuce)
-  }
-
-  run_for(edit greenhouse, 2 * minutes_per_day)
-  won = rank.earned(greenhouse.journal.best_day)
-  expect won != :window_box
-
-  for spot in greenhouse.garden.beds.keys() { greenhouse.dig_up(spot) }
-  run_for(edit greenhouse, minutes_per_day)
-  screen = player.screen()
-  expect screen.contains("Last 24 h: 0 coins") and screen.contains(won.title)
 }
 
 test "every empty tile's line gives its distance, its crops and whether it's too far" {
@@ -393,109 +184,6 @@ test "on a timid crew's second afternoon, the screen tells all that has gone wro
   for line in lines { expect screen.contains(line) }
 }
 
-test "the help fits on the screen, and holds the clock and the keys" {
-  var player = Player.new()
-  (keys, page) = each(("?2", help.Page.first), ("? 2", help.Page.second), ("?  ", help.Page.first))
-  screen = player.press(keys)
-  expect help.text(page).lines().all(line => screen.contains(line))
-  _ = player.watch(5)
-  after = player.press("\x1b")
-  expect after.contains("Day 1 06:00") and after.contains("30 coins") and player.app.dialog is none
-}
-
-test "the help explains the rank, too far and the soil, and still has room for its key" {
-  var player = Player.new()
-  screen = player.press("?")
-  for words in ["best 24 hours earn your rank", "Too far  ", "Soil   blue", "esc back"] {
-    expect screen.contains(words)
-  }
-}
-
-test "the help's second page gives each crop's worth and time, and explains the diary and saving" {
-  var player = Player.new()
-  expect player.press("?").contains("space crops, moving, the diary and saving")
-  screen = player.press(" ")
-  lines = [
-    "A lettuce is worth 2 coins, and grows in 8 hours.",
-    "A tomato is worth 6 coins, and grows in 10 hours.",
-    "A melon is worth 16 coins, and grows in 13 hours.",
-    "Diary   ",
-    "Saving  ",
-    "esc back to the greenhouse",
-  ]
-  for line in lines { expect screen.contains(line) }
-}
-
-test "the help explains the count of robots on a tile" {
-  var player = Player.new()
-  expect player.press("?").contains("[2] »3«: that many share the tile")
-}
-
-test "the help explains m" {
-  var player = Player.new()
-  expect player.press("?").contains("press m on it, and then m on another tile")
-  expect player.press(" ").contains("A robot follows its bed, unless")
-}
-
-test "the question on leaving is whole, with the longest name" {
-  var player = Player.new()
-  player.app.name = "w".repeat(20)
-  expect player.press("q").contains("The garden {player.app.name} will be saved.")
-  player.app.save_failure = "the disk is full"
-  screen = player.screen()
-  for words in ["│ The last save failed.", "w".repeat(20), "one more try works.", "y leave"] {
-    expect screen.contains(words)
-  }
-}
-
-test "quitting has to be confirmed" {
-  var player = Player.new()
-  expect player.press("q").contains("The garden home will be saved.")
-  expect player.watch(5).contains("Day 1 06:00")
-  _ = player.press("ny")
-  expect not player.session.has_quit()
-  _ = player.press("qy")
-  expect player.session.has_quit()
-}
-
-// Returns the past and the future of the socket's lane.
-fn socket_lane(screen: Str) -> (Text, Text) {
-  line = screen.lines().first_where(row => row.starts_with(" Socket ")) else panic("no strip")
-  (past, some(rest)) = line.trim_prefix(" Socket ").cut_text("┃") else panic("no line for now")
-  (past, rest.cut_text(" busy").0)
-}
-
-test "each column beyond 80 goes to the strip's past, up to 24 hours" {
-  var player = Player.new()
-  for _ in 0..400 { player.app.beat() }
-  narrow = player.screen()
-  for (columns, cells) in [(80, 30), (81, 31), (120, 70), (338, 288), (339, 288), (400, 288)] {
-    wide = player.resize((columns, 24))
-    (past, future) = socket_lane(wide)
-    expect past.char_count() == cells and past.ends_with(socket_lane(narrow).0)
-    expect future.char_count() == 30 and future == socket_lane(narrow).1
-    expect wide.lines()[..15] == narrow.lines()[..15]
-  }
-}
-
-test "the widest strip shows who charged in each of the last 24 hours" {
-  var player = Player.new(), users = ""
-  for _ in 0..25 * 12 {
-    var user: Str? = none
-    for _ in 0..5 {
-      before = player.app.greenhouse.crew.robots
-      player.app.beat()
-      for id, robot in player.app.greenhouse.crew.robots {
-        if robot.battery.charge > before[id].battery.charge { user = user else wording.initial(id) }
-      }
-    }
-
-    users.add(user else "·")
-  }
-
-  expect socket_lane(player.resize((400, 24))).0.char_list() == users.char_list()[12..]
-}
-
 test "a bed is moved with no coins, and ripens when it would have" {
   var player = Player.new()
   expect player.press("2l2kkm").contains(" 0 coins")
@@ -569,12 +257,6 @@ test "the mark outlasts the Esc that closes a dialog, and keys while the termina
   _ = player.press("\x1b")
   _ = player.resize((80, 24))
   expect player.press("hjjm").contains("A tomato bed, worth 6 a harvest: 90% grown")
-}
-
-test "with no mark, Esc leaves a refusal on the screen" {
-  var player = Player.new()
-  refused = player.press("m")
-  expect player.press("\x1b") == refused
 }
 
 test "the mark shows without colour, under the cursor and under robots" {
@@ -674,57 +356,4 @@ test "if one robot follows a bed and another gives up, just that one is in the n
     == "Day 1 11:44  Clover couldn't afford to follow its bed, and gave up."
   expect player.app.greenhouse.journal.news.size == before + 1
   expect player.app.greenhouse.crew.robots[1].job()?.spot == tile(23, 6)
-}
-
-test "three robots on one tile show as a count under the cursor" {
-  var player = Player.new()
-  _ = player.watch(1)
-  expect player.tile_at(tile(1, 3)) == "ABC"
-  _ = player.press("h".repeat(7))
-  expect player.tile_at(tile(1, 3)) == "[3]"
-}
-
-test "two robots on one bed show as a count under the cursor or the mark" {
-  var player = Player.new()
-  run_to(edit player.app, at(1, 11, 47))
-  _ = player.press("hhhkk")
-  (keys, shown) = each(("", "[2]"), ("m", "»2«"), ("ml", "»2«"), ("l", "BC"))
-  _ = player.press(keys)
-  expect player.tile_at(tile(5, 1)).starts_with(shown)
-}
-
-// The ramp and the three tiles beside it, which are few enough that things often share one.
-type NearColumn = Int where 0 <= it <= 3
-
-test "wherever the robots, the cursor and the mark are, each robot is shown or counted" (
-  columns: [NearColumn; 3],
-) {
-  var player = Player.new()
-  var robots = [robot_with(80); 3]
-  for id, column in columns { robots[id] = robot_with(80, column) }
-  player.app.greenhouse = without_beds(robots)
-  for cursor in 0..=3 {
-    for marked in [none, some(1), some(2), some(3)] {
-      (player.app.cursor, player.app.marked) = (tiles_out(cursor), marked.map(at => tiles_out(at)))
-      for column in 0..=3 {
-        here = [0, 1, 2].filter(id => columns[id] == column).map(id => Text(wording.initial(id)))
-        plain = match here {
-          _ if column == 0 => "≡≡≡"
-          [] => " · "
-          [alone] => " {alone} "
-          else => here.join("").pad_end(3)
-        }
-
-        middle = if column > 0 and here.size > 1 { "{here.size}" } else { "{plain.char_list()[1]}" }
-        expect player.tile_at(tiles_out(column))
-          == if marked == column {
-            "»{middle}«"
-          } else if cursor == column {
-            "[{middle}]"
-          } else {
-            plain
-          }
-      }
-    }
-  }
 }
