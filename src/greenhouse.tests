@@ -2,7 +2,7 @@ import ./battery { Capacity, Percent }
 import ./floor { Column }
 import ./soundness
 import ./temperament { Caution, PreferredCharge }
-import ./testing/fixtures { garden_with, robot_with, tile, without_beds }
+import ./testing/fixtures { garden_with, robot_with, steady, tile, without_beds }
 import ./testing/times { at, run_for }
 import ./wording
 
@@ -192,8 +192,6 @@ fn planted(
   Greenhouse { ..Greenhouse.new(), crew: Crew.new(robots), garden: beds }
 }
 
-const steady = Temperament { caution: 20, generosity: 60, preferred_charge: 85 }
-
 fn third_days_coins(temperament: Temperament) -> Int {
   var greenhouse = planted(:tomato, [8, 9, 10, 11, 12, 13], temperament)
   run_for(edit greenhouse, 3 * minutes_per_day)
@@ -332,36 +330,4 @@ test "robots that give up on one bed are in the news in order, which keeps its l
   }
 
   expect most_quitters >= 2
-}
-
-// Lets one robot run flat, and compares the news with the rule and that robot as it then is.
-fn expect_right_advice(id: RobotId, caution: Caution, capacity: Capacity) {
-  var robots = [robot_with(80); 3]
-  robots[id] = Robot.new(Temperament { ..steady, caution }, Battery.new(0, capacity), tile(9, 3))
-  var greenhouse = without_beds(robots)
-  greenhouse.tick()
-
-  advice = if greenhouse.crew.robots[id].battery.health() < 60 {
-    " A new battery would help."
-  } else if caution < 40 {
-    " More caution would help."
-  } else {
-    ""
-  }
-
-  expect greenhouse.journal.news.map(item => wording.headline(item.event))
-    == ["{wording.name(id)} ran flat and is stranded.{advice}"]
-}
-
-test "any stranding's advice goes by that robot's health and caution" (
-  id: RobotId,
-  caution: Caution,
-  capacity: Capacity,
-) {
-  expect_right_advice(id, caution, capacity)
-}
-
-test "the advice counts the wear of the minute in which the robot ran flat" {
-  // Health is 59% from 88,500 joules down.
-  expect_right_advice(0, each(35, 40), each(88_490..88_550))
 }

@@ -10,6 +10,8 @@ import ../schedule { Length, Schedule, robot_count }
 import ../temperament { Caution, Temperament }
 import ./times { at }
 
+pub const steady = Temperament { caution: 20, generosity: 60, preferred_charge: 85 }
+
 pub fn tile(column: Column, row: Row) -> Spot { Spot { column, row } }
 
 // Returns the tile that's this many straight out from the socket.

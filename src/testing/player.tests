@@ -29,10 +29,10 @@ pub fn Player.press(edit self, keys: Str) -> Text {
   @screen()
 }
 
-// Returns the screen after pressing m at this tile.
-pub fn Player.press_m_at(edit self, spot: Spot) -> Text {
+// Returns the screen after pressing these keys with the cursor at this tile.
+pub fn Player.press_at(edit self, spot: Spot, keys: Str) -> Text {
   @app.cursor = spot
-  @press("m")
+  @press(keys)
 }
 
 // Returns the screen once the terminal has this many columns and rows.

@@ -12,8 +12,6 @@ pub fn news_on(screen: Str) -> List<Text> {
   screen.lines().filter(line => line.starts_with(" Day ")).map(line => Text(line.trim()))
 }
 
-pub const basil_gave_up = "Day 1 06:01  Basil couldn't afford to follow its bed, and gave up."
-
 // Returns the lines of the open dialog, with commas between their words.
 pub fn dialog_lines(screen: Str) -> List<Text> {
   screen.lines().filter_map(line => (try line.split_text("│").get(1)).words().list().join(", "))
