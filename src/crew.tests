@@ -23,6 +23,8 @@ fn Scene.charging_minutes(edit self, id: RobotId, minutes: Size) -> List<Int> {
   gained
 }
 
+// ## Choosing chores
+
 test "robots share out the chores, do them and come home" {
   var scene = Scene { crew: Crew.new([robot_with(80); 3]), garden: garden_with([4, 6]) }
   scene.run(1)
@@ -46,6 +48,16 @@ test "a robot that can't afford the best chore takes the next that it can" {
   scene.run(1)
   expect scene.crew.robots[0].job()?.spot == tiles_out(2)
 }
+
+test "a robot charges first for a chore that it can't afford yet" {
+  var scene = Scene { crew: Crew.new([robot_with(20); 3]), garden: garden_with([20]) }
+  scene.run(20)
+  expect scene.crew.robots.all(robot => robot.is_docked())
+  scene.run(10)
+  expect scene.crew.robots[0].job()?.spot == tiles_out(20)
+}
+
+// ## At the socket
 
 test "a nearly charged robot tops up at once for a chore that it can't afford, and otherwise rests" {
   is_work_waiting = each(true, false)
@@ -84,13 +96,15 @@ test "a robot unplugs as soon as it has its preferred charge, and frees the rest
   expect scene.crew.schedule.turns[0] is some(next) and next.start >= 30
 }
 
-test "a robot charges first for a chore that it can't afford yet" {
-  var scene = Scene { crew: Crew.new([robot_with(20); 3]), garden: garden_with([20]) }
-  scene.run(20)
-  expect scene.crew.robots.all(robot => robot.is_docked())
-  scene.run(10)
-  expect scene.crew.robots[0].job()?.spot == tiles_out(20)
+test "when two robots ask for the same turn in the same minute, just one gets it" {
+  robots = [robot_with(5), robot_with(5), robot_with(70, generosity: 100)]
+  var scene = Scene { crew: Crew { robots, schedule: schedule_of([(25, 30), (55, 30), (5, 20)]) } }
+  scene.run(1)
+  expect scene.events == [:traded(0, 2), :traded(1, 2)]
+  expect scene.crew.schedule.turns.map(turn => turn?.start) == [5, 35, 66]
 }
+
+// ## What a minute costs
 
 // Returns what the robot spends in a minute, with a bed this far out that was just watered.
 fn cost_of_minute(robot: Robot, mud_column: floor.Column, is_cold: Bool = false) -> Int {
@@ -113,20 +127,14 @@ test "the cold adds a quarter to a drive or a wait" {
   expect warm > 0 and cost_of_minute(robot, mud_column: 20, is_cold: true) == warm * 5 / 4
 }
 
+// ## Strandings and rescues
+
 test "a robot that runs flat is stranded, and gives up its turn" {
   robots = [robot_with(1, column: 9), robot_with(80), robot_with(80)]
   var scene = Scene { crew: Crew { robots, schedule: schedule_of([(9, 30)]) } }
   scene.run(10)
   expect scene.events == [:ran_flat(0, :more_caution)] and scene.crew.robots[0].spot == tiles_out(7)
   expect scene.crew.schedule.turns[0] is none
-}
-
-test "when two robots ask for the same turn in the same minute, just one gets it" {
-  robots = [robot_with(5), robot_with(5), robot_with(70, generosity: 100)]
-  var scene = Scene { crew: Crew { robots, schedule: schedule_of([(25, 30), (55, 30), (5, 20)]) } }
-  scene.run(1)
-  expect scene.events == [:traded(0, 2), :traded(1, 2)]
-  expect scene.crew.schedule.turns.map(turn => turn?.start) == [5, 35, 66]
 }
 
 test "one of two generous friends tows a stranded robot home, where it charges" {
@@ -225,6 +233,8 @@ test "a robot that could never afford a tow gets on with its chores" {
   scene.run(20)
   expect scene.garden.beds.all((_, bed) => not bed.needs(:water))
 }
+
+// ## Following a moved bed
 
 // Returns a crew whose first robot is about to water a bed 4 tiles out, for a turn from minute 20
 // to 30. Its friends hold minutes 30 to 40, and 45 to 100.

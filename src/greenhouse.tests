@@ -11,6 +11,45 @@ pub fn assemble(crew: Crew, garden: Garden, now: Size = dawn) -> Greenhouse {
   Greenhouse { now, crew, garden, journal: Journal.new() }
 }
 
+// Returns a greenhouse with three like robots, and a bed on every tile of these columns.
+fn planted(
+  crop: Crop,
+  columns: [Column],
+  temperament: Temperament,
+  capacity: Capacity = battery.new_capacity,
+) -> Greenhouse {
+  var beds = Garden.empty(10_000)
+  for column in columns {
+    for row in 0..floor.rows { beds.lay(Spot { column, row }, crop) }
+  }
+
+  robots = [Robot.new(temperament, Battery.new(70, capacity)); 3]
+  Greenhouse { ..Greenhouse.new(), crew: Crew.new(robots), garden: beds }
+}
+
+// ## Night and day
+
+test "night lasts from nine to six" {
+  nights = [359, 360, 1_259, 1_260, 1_799, 1_800].map(
+    now => Greenhouse { ..Greenhouse.new(), now }.is_night()
+  )
+  expect nights == [true, false, false, true, true, false]
+}
+
+test "waiting costs a quarter more from dusk" {
+  var greenhouse = Greenhouse { ..without_beds([robot_with(80); 3]), now: dusk - 1 }
+  var costs = List<Int>()
+  for _ in 0..2 {
+    before = greenhouse.crew.robots[0].battery.charge
+    greenhouse.tick()
+    costs.push(before - greenhouse.crew.robots[0].battery.charge)
+  }
+
+  expect costs[0] > 0 and costs[1] == costs[0] * 5 / 4
+}
+
+// ## What a garden earns
+
 test "the robots keep the starting garden alive on their own" {
   var greenhouse = Greenhouse.new()
   for _ in 0..3 {
@@ -20,12 +59,106 @@ test "the robots keep the starting garden alive on their own" {
   }
 }
 
-test "night lasts from nine to six" {
-  nights = [359, 360, 1_259, 1_260, 1_799, 1_800].map(
-    now => Greenhouse { ..Greenhouse.new(), now }.is_night()
-  )
-  expect nights == [true, false, false, true, true, false]
+fn third_days_coins(temperament: Temperament) -> Int {
+  var greenhouse = planted(:tomato, [8, 9, 10, 11, 12, 13], temperament)
+  run_for(edit greenhouse, 3 * minutes_per_day)
+  greenhouse.journal.coins_in_last_day()
 }
+
+test "a big garden does better on a steady rhythm than with a dial at either end" {
+  extreme = each(
+    Temperament { ..steady, caution: 0 },
+    Temperament { ..steady, caution: 40 },
+    Temperament { ..steady, preferred_charge: 50 },
+    Temperament { ..steady, preferred_charge: 100 },
+  )
+  expect third_days_coins(steady) > third_days_coins(extreme)
+}
+
+test "worn-out robots can still earn a new battery from lettuce by the wall" {
+  var greenhouse = planted(:lettuce, [1, 2], steady, battery.worn_out_capacity)
+  run_for(edit greenhouse, 2 * minutes_per_day)
+  expect greenhouse.garden.coins >= 10_000 + battery_price
+}
+
+test "a crop that rots is in the news, and counts as lost" {
+  // Flat robots this far out aren't home before the bed that starts ripe has rotted.
+  var greenhouse = Greenhouse { ..Greenhouse.new(), crew: Crew.new([robot_with(0, column: 23); 3]) }
+  run_for(edit greenhouse, 240)
+  expect greenhouse.journal.news.last()?.event == :lost(:lettuce, :rotted)
+  expect greenhouse.journal.losses_in_last_day() == 1
+}
+
+// ## What a robot is said to be doing
+
+test "the player is told who is stranded, and who tows them" {
+  var greenhouse =
+    without_beds([robot_with(1, column: 9), robot_with(80, generosity: 100), robot_with(80)])
+  var story = List<Text>()
+  for _ in 0..20 {
+    story.push("{wording.doing(greenhouse, 0)} / {wording.doing(greenhouse, 1)}")
+    greenhouse.tick()
+  }
+
+  story.dedup()
+  expect story == [
+    "heading home / resting",
+    "stranded! / resting",
+    "stranded! / off to tow Acorn",
+    "stranded! / towing Acorn",
+    "being towed / towing Acorn",
+    "waiting for its turn / waiting for its turn",
+    "charging / waiting for its turn",
+  ]
+  expect greenhouse.journal.news.map(item => wording.headline(item.event))
+    == ["Acorn ran flat and is stranded. More caution would help.", "Basil towed Acorn home."]
+}
+
+test "a robot at the wall only counts as queuing if it's low and it isn't its turn" {
+  var greenhouse = without_beds([robot_with(10), robot_with(10), robot_with(80)])
+  run_for(edit greenhouse, 2)
+  expect [0, 1, 2].map(id => greenhouse.journal.reading(id, 1)?.activity)
+    == [:charging, :queuing, :resting]
+}
+
+test "a robot that needs a little more charge for a chore is shown as waiting for the socket" {
+  // The chore takes 31% on top of the second robot's reserve, and the first has the socket.
+  robots = [robot_with(10), robot_with(70, caution: 40), robot_with(10)]
+  var greenhouse = Greenhouse { ..without_beds(robots), garden: garden_with([20]) }
+  run_for(edit greenhouse, 20)
+  expect wording.doing(greenhouse, 1) == "waiting for its turn"
+  expect greenhouse.journal.queuing_percent(1) == 100
+}
+
+// Lets a minute pass with the robot at the wall, first with the socket to itself, and then behind a
+// friend that's flat. If it stays there both times, it's waiting just if it lost a charge by that.
+fn expect_waits_are_counted(robot: Robot, columns: [Column]) {
+  flat = robot_with(0)
+  beds = garden_with(Set.of(columns).keys().filter(column => column > 0))
+  var first = Greenhouse { ..without_beds([robot, flat, flat]), garden: beds }
+  var second = Greenhouse { ..without_beds([flat, robot, flat]), garden: beds }
+  first.tick()
+  second.tick()
+  if not (first.crew.robots[0].is_docked() and second.crew.robots[1].is_docked()) { return }
+
+  would_charge = first.crew.robots[0].battery.charge > robot.battery.charge
+  expect second.journal.reading(1, 1)?.activity == if would_charge { :queuing } else { :resting }
+}
+
+test "a robot counts as waiting just when it would be charging if the socket were free" (
+  caution: Caution,
+  preferred_charge: PreferredCharge,
+  capacity: Capacity,
+  columns: List<Column>,
+) {
+  // With any generosity, it would give the free socket away.
+  temperament = Temperament { caution, generosity: 0, preferred_charge }
+  for percent in 0..=100 {
+    expect_waits_are_counted(Robot.new(temperament, Battery.new(percent, capacity)), columns)
+  }
+}
+
+// ## The player's orders
 
 test "a battery can be bought once the old one is worn and there are coins for it" {
   id = each(0..robot_count)
@@ -89,130 +222,7 @@ test "two robots follow one bed, and the one that had begun does its whole chore
   expect greenhouse.run_until(garden => garden.coins == coins + 2) == "11:52"
 }
 
-test "waiting costs a quarter more from dusk" {
-  var greenhouse = Greenhouse { ..without_beds([robot_with(80); 3]), now: dusk - 1 }
-  var costs = List<Int>()
-  for _ in 0..2 {
-    before = greenhouse.crew.robots[0].battery.charge
-    greenhouse.tick()
-    costs.push(before - greenhouse.crew.robots[0].battery.charge)
-  }
-
-  expect costs[0] > 0 and costs[1] == costs[0] * 5 / 4
-}
-
-test "a robot at the wall only counts as queuing if it's low and it isn't its turn" {
-  var greenhouse = without_beds([robot_with(10), robot_with(10), robot_with(80)])
-  run_for(edit greenhouse, 2)
-  expect [0, 1, 2].map(id => greenhouse.journal.reading(id, 1)?.activity)
-    == [:charging, :queuing, :resting]
-}
-
-test "a robot that needs a little more charge for a chore is shown as waiting for the socket" {
-  // The chore takes 31% on top of the second robot's reserve, and the first has the socket.
-  robots = [robot_with(10), robot_with(70, caution: 40), robot_with(10)]
-  var greenhouse = Greenhouse { ..without_beds(robots), garden: garden_with([20]) }
-  run_for(edit greenhouse, 20)
-  expect wording.doing(greenhouse, 1) == "waiting for its turn"
-  expect greenhouse.journal.queuing_percent(1) == 100
-}
-
-// Lets a minute pass with the robot at the wall, first with the socket to itself, and then behind a
-// friend that's flat. If it stays there both times, it's waiting just if it lost a charge by that.
-fn expect_waits_are_counted(robot: Robot, columns: [Column]) {
-  flat = robot_with(0)
-  beds = garden_with(Set.of(columns).keys().filter(column => column > 0))
-  var first = Greenhouse { ..without_beds([robot, flat, flat]), garden: beds }
-  var second = Greenhouse { ..without_beds([flat, robot, flat]), garden: beds }
-  first.tick()
-  second.tick()
-  if not (first.crew.robots[0].is_docked() and second.crew.robots[1].is_docked()) { return }
-
-  would_charge = first.crew.robots[0].battery.charge > robot.battery.charge
-  expect second.journal.reading(1, 1)?.activity == if would_charge { :queuing } else { :resting }
-}
-
-test "a robot counts as waiting just when it would be charging if the socket were free" (
-  caution: Caution,
-  preferred_charge: PreferredCharge,
-  capacity: Capacity,
-  columns: List<Column>,
-) {
-  // With any generosity, it would give the free socket away.
-  temperament = Temperament { caution, generosity: 0, preferred_charge }
-  for percent in 0..=100 {
-    expect_waits_are_counted(Robot.new(temperament, Battery.new(percent, capacity)), columns)
-  }
-}
-
-test "the player is told who is stranded, and who tows them" {
-  var greenhouse =
-    without_beds([robot_with(1, column: 9), robot_with(80, generosity: 100), robot_with(80)])
-  var story = List<Text>()
-  for _ in 0..20 {
-    story.push("{wording.doing(greenhouse, 0)} / {wording.doing(greenhouse, 1)}")
-    greenhouse.tick()
-  }
-
-  story.dedup()
-  expect story == [
-    "heading home / resting",
-    "stranded! / resting",
-    "stranded! / off to tow Acorn",
-    "stranded! / towing Acorn",
-    "being towed / towing Acorn",
-    "waiting for its turn / waiting for its turn",
-    "charging / waiting for its turn",
-  ]
-  expect greenhouse.journal.news.map(item => wording.headline(item.event))
-    == ["Acorn ran flat and is stranded. More caution would help.", "Basil towed Acorn home."]
-}
-
-test "a crop that rots is in the news, and counts as lost" {
-  // Flat robots this far out aren't home before the bed that starts ripe has rotted.
-  var greenhouse = Greenhouse { ..Greenhouse.new(), crew: Crew.new([robot_with(0, column: 23); 3]) }
-  run_for(edit greenhouse, 240)
-  expect greenhouse.journal.news.last()?.event == :lost(:lettuce, :rotted)
-  expect greenhouse.journal.losses_in_last_day() == 1
-}
-
-// Returns a greenhouse with three like robots, and a bed on every tile of these columns.
-fn planted(
-  crop: Crop,
-  columns: [Column],
-  temperament: Temperament,
-  capacity: Capacity = battery.new_capacity,
-) -> Greenhouse {
-  var beds = Garden.empty(10_000)
-  for column in columns {
-    for row in 0..floor.rows { beds.lay(Spot { column, row }, crop) }
-  }
-
-  robots = [Robot.new(temperament, Battery.new(70, capacity)); 3]
-  Greenhouse { ..Greenhouse.new(), crew: Crew.new(robots), garden: beds }
-}
-
-fn third_days_coins(temperament: Temperament) -> Int {
-  var greenhouse = planted(:tomato, [8, 9, 10, 11, 12, 13], temperament)
-  run_for(edit greenhouse, 3 * minutes_per_day)
-  greenhouse.journal.coins_in_last_day()
-}
-
-test "a big garden does better on a steady rhythm than with a dial at either end" {
-  extreme = each(
-    Temperament { ..steady, caution: 0 },
-    Temperament { ..steady, caution: 40 },
-    Temperament { ..steady, preferred_charge: 50 },
-    Temperament { ..steady, preferred_charge: 100 },
-  )
-  expect third_days_coins(steady) > third_days_coins(extreme)
-}
-
-test "worn-out robots can still earn a new battery from lettuce by the wall" {
-  var greenhouse = planted(:lettuce, [1, 2], steady, battery.worn_out_capacity)
-  run_for(edit greenhouse, 2 * minutes_per_day)
-  expect greenhouse.garden.coins >= 10_000 + battery_price
-}
+// ## However it's played
 
 type Move =
   | lay(Spot, Crop)
