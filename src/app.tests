@@ -1,4 +1,5 @@
 import ./journal { minutes_per_day }
+import ./testing/orders { Orders, give }
 import ./testing/times { at, run_for, run_to }
 
 test "a morning is the garden at 06:00 exactly, at any speed" {
@@ -24,48 +25,6 @@ test "the last seven mornings are kept, newest first" {
   run_to(edit app, at(9, 6))
   expect app.diary.mornings.map(morning => Int(morning.now))
     == [9, 8, 7, 6, 5, 4, 3].map(day => at(day, 6))
-}
-
-pub type Order =
-  | lay(Spot, Crop)
-  | dig_up(nth: u8)
-  | move_bed(nth: u8, to: Spot)
-  | next_robot
-  | turn(Dial, i8)
-  | buy_battery
-  | wait(beats: u8)
-
-pub type Orders = List<Order> where it.size <= 12
-
-fn point_at_bed(edit app: App, nth: u8) {
-  spots = app.greenhouse.garden.beds.keys()
-  if not spots.is_empty() { app.cursor = spots[nth % spots.size] }
-}
-
-pub fn give(edit app: App, orders: [Order]) {
-  for order in orders {
-    match order {
-      :lay(spot, crop) => {
-        app.cursor = spot
-        app.lay(crop)
-      }
-      :dig_up(nth) => {
-        point_at_bed(edit app, nth)
-        app.dig_up()
-      }
-      :move_bed(nth, to) => {
-        point_at_bed(edit app, nth)
-        app.clear_mark()
-        app.mark_or_move()
-        app.cursor = to
-        app.mark_or_move()
-      }
-      :next_robot => app.select_next_robot()
-      :turn(dial, steps) => app.turn_dial(dial, steps)
-      :buy_battery => app.buy_battery()
-      :wait(beats) => for _ in 0..beats { app.beat() }
-    }
-  }
 }
 
 test "a morning that's gone back to plays on as it would have, apart from its best 24 hours" (

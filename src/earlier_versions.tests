@@ -1,9 +1,10 @@
 // Gardens that earlier versions of the game saved.
 import server/scenarios { write_file }
-import ./app { App, give }
+import ./app { App }
 import ./save { decode }
 import ./testing/golden { day_2_save, stranded_save }
 import ./testing/machine { Window, home_save, on_machine }
+import ./testing/orders { give }
 import ./testing/screens { day_1, day_2, rows_on }
 import ./testing/times { at, run_to }
 
@@ -36,8 +37,8 @@ test "a garden that an earlier version saved still has its news, and so do its m
 
 test "the robots, beds and coins do just what they did in an earlier version" {
   var app = App.new()
-  for _ in 0..3 {
-    give(edit app, [:turn(:caution, -8), :turn(:preferred_charge, -10), :next_robot])
+  for id in 0..3 {
+    give(edit app, [:turn_dial(id, :caution, -8), :turn_dial(id, :preferred_charge, -10)])
   }
 
   run_to(edit app, at(2, 6))

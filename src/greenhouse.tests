@@ -3,6 +3,7 @@ import ./floor { Column }
 import ./soundness
 import ./temperament { Caution, PreferredCharge }
 import ./testing/fixtures { garden_with, robot_with, steady, tile, without_beds }
+import ./testing/orders { Order, nth_bed }
 import ./testing/times { at, run_for }
 import ./wording
 
@@ -224,19 +225,13 @@ test "two robots follow one bed, and the one that had begun does its whole chore
 
 // ## However it's played
 
-type Move =
-  | lay(Spot, Crop)
-  | dig_up(nth: u8)
-  | move_bed(tended_by: RobotId, to: Spot)
-  | turn_dial(RobotId, Dial, i8)
-  | buy_battery(RobotId)
-  | wait(minutes: u8)
-
-fn Greenhouse.play(edit self, move: Move) {
-  match move {
+// Unlike `orders.give`, this goes straight to the greenhouse, and checks each minute of a wait.
+fn Greenhouse.play(edit self, order: Order) {
+  match order {
     :lay(spot, crop) => @lay(spot, crop)
-    :dig_up(nth) => if @garden.beds.keys().get(nth) is some(spot) { @dig_up(spot) }
-    :move_bed(id, to) => if @crew.robots[id].job() is some(job) { @move_bed(job.spot, to) }
+    :dig_up(nth) => if nth_bed(self, nth) is some(spot) { @dig_up(spot) }
+    :move_bed(nth, to) => if nth_bed(self, nth) is some(spot) { @move_bed(spot, to) }
+    :move_tended_bed(id, to) => if @crew.robots[id].job() is some(job) { @move_bed(job.spot, to) }
     :turn_dial(id, dial, steps) => @turn_dial(id, dial, steps)
     :buy_battery(id) => @buy_battery(id)
     :wait(minutes) => for _ in 0..minutes { @tick_and_check() }
@@ -270,11 +265,11 @@ fn Greenhouse.tick_and_check(edit self) {
 
 test "however it's played, nobody is late for a turn, shares a job or stays stranded" (
   capacity: Capacity,
-  moves: List<Move>,
+  orders: List<Order>,
 ) {
   var greenhouse = planted(:tomato, [8, 12], Temperament { ..steady, caution: 0 }, capacity)
-  for move in moves {
-    greenhouse.play(move) catch Refusal(_) {}  // A player can ask for what isn't allowed.
+  for order in orders {
+    greenhouse.play(order) catch Refusal(_) {}  // A player can ask for what isn't allowed.
   }
 
   for _ in 0..240 { greenhouse.tick_and_check() }
@@ -290,7 +285,7 @@ test "a reckless crew keeps those rules for a week, as its batteries wear out" {
 
 // Gives an order. Unless that digs a bed up, each robot that it leaves without its job has to be in
 // the news, and nothing else may change in the journal.
-fn Greenhouse.order_and_check_news(edit self, order: Move) {
+fn Greenhouse.order_and_check_news(edit self, order: Order) {
   before = self
   @play(order) catch Refusal(_) {}
   var expected = before.journal.news.map(item => (item.minute, wording.headline(item.event)))
@@ -306,20 +301,20 @@ fn Greenhouse.order_and_check_news(edit self, order: Move) {
 }
 
 test "however it's played, no order but digging costs a robot its chore without a word" (
-  moves: List<Move>,
+  orders: List<Order>,
   row: floor.Row,
 ) {
   var greenhouse = Greenhouse.new()
   greenhouse.tick()
-  for move in moves {
-    if move is :wait(_) { greenhouse.play(move) } else { greenhouse.order_and_check_news(move) }
+  for order in orders {
+    if order is :wait(_) { greenhouse.play(order) } else { greenhouse.order_and_check_news(order) }
   }
 
   // Few drawn moves are far enough for a robot to give up.
   for id in 0..robot_count {
     for column in 0..floor.columns {
       var moved = copy greenhouse
-      moved.order_and_check_news(:move_bed(id, tile(column, row)))
+      moved.order_and_check_news(:move_tended_bed(id, tile(column, row)))
     }
   }
 }
@@ -333,7 +328,7 @@ test "robots that give up on one bed are in the news in order, which keeps its l
     if greenhouse.crew.robots.count(robot => robot.job()?.spot == job.spot) < 2 { continue }
 
     var moved = copy greenhouse
-    moved.order_and_check_news(:move_bed(2, tile(23, 6)))
+    moved.order_and_check_news(:move_tended_bed(2, tile(23, 6)))
     if greenhouse.journal.news.size == 20 {
       most_quitters = max(most_quitters, moved.journal.news.count(item => item.minute == moved.now))
     }

@@ -1,4 +1,5 @@
-import ./app { App, Orders, give }
+import ./app { App }
+import ./testing/orders { Orders, give }
 
 test "a garden reopens as it was left, but paused, and plays on as it would have" (
   earlier: Orders,

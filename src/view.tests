@@ -58,7 +58,9 @@ test "a mark, a refusal on a tile that's too far and both warnings all fit at 80
   player.expect_right_warning()
 }
 
-type Step =
+// Unlike an `Order`, each of these is one key at most, so the screen can be checked in the middle
+// of a move.
+type Keystroke =
   | lay(Spot)
   | dig_up
   | mark_or_move(Spot?)
@@ -69,8 +71,8 @@ type Step =
   | pause
   | wait
 
-fn Player.take_step(edit self, step: Step) {
-  match step {
+fn Player.strike(edit self, keystroke: Keystroke) {
+  match keystroke {
     :lay(spot) => _ = @press_at(spot, "1")
     :dig_up => _ = @press("x")
     :mark_or_move(spot) => _ = @press_at(spot else @app.cursor, "m")
@@ -89,15 +91,15 @@ fn Player.take_step(edit self, step: Step) {
 test "however it's played, the warning is right after each step, and nothing is cut off" (
   is_worn_out: Bool,
   is_timid: Bool,
-  steps: List<Step>,
+  keystrokes: List<Keystroke>,
 ) {
   set_time_limit(120s)
   var player = Player.new()
   if is_worn_out { player.app.greenhouse = worn_out_greenhouse() }
   if is_timid { _ = player.press(make_timid.repeat(3)) }
   _ = player.press("ff")
-  for step in steps {
-    player.take_step(step)
+  for keystroke in keystrokes {
+    player.strike(keystroke)
     player.expect_right_warning()
     player.expect_right_mark()
   }
