@@ -1,6 +1,7 @@
 import ./battery { Battery, Capacity }
 import ./schedule { RobotId }
 import ./temperament { Caution, Temperament }
+import ./testing/dials { Dials, acorn, basil, reckless }
 import ./testing/fixtures { robot_with, steady, tile, without_beds }
 import ./testing/player { Player }
 import ./testing/screens { news_on }
@@ -53,16 +54,17 @@ test "a stranding's advice turns to the battery as that wears, and each item sta
     expect news_on(player.screen()).last() == item
   }
 
-  expect player.press("bCCCCCCC").contains("100%     40%")
+  _ = player.press("b")
+  expect player.set_dials(Dials { caution: 40 }, [acorn]).contains("100%     40%")
   player.reopen()
   for (_, _, item) in strandings { expect news_on(player.screen()).has(item) }
 }
 
 test "a stranding has no advice if the battery is healthy and there's no more caution to give" {
   var player = Player.new()
-  _ = player.press("ccccccccpppppppppp\t".repeat(3))
+  _ = player.set_dials(reckless)
   run_to(edit player.app, at(2, 3, 57))
-  (steps, advice) = each((8, ""), (7, " More caution would help."))
-  _ = player.press("\t" + "C".repeat(steps))
+  (caution, advice) = each((40, ""), (35, " More caution would help."))
+  _ = player.set_dials(Dials { caution }, [basil])
   expect news_on(player.watch(2)).last() == "Day 2 03:58  Basil ran flat and is stranded.{advice}"
 }

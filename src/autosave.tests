@@ -2,8 +2,8 @@
 import server/scenarios { set_disk_fault, wait }
 import ./app { App }
 import ./main
+import ./testing/dials { keys_to_set, timid }
 import ./testing/machine { Exit, Window, files, gardens, home_save, install, on_machine }
-import ./testing/player { make_timid }
 import ./testing/screens { day_1, day_2, day_3, day_9, rows_on }
 import ./testing/times { at, run_to }
 import ./wording { save_warning }
@@ -114,7 +114,7 @@ fn window_with_full_disk() -> Window {
   _ = window.press(" ")
   _ = window.wait_for("Day 2 06:01")
   set_disk_fault(:full)
-  expect not window.press(make_timid.repeat(3) + "ff").contains(save_warning)
+  expect not window.press(keys_to_set(App.new(), timid) + "ff").contains(save_warning)
   expect window.wait_for(save_warning).starts_with("Day 3 06:")
   window
 }

@@ -191,7 +191,7 @@ fn late_rescue(helpers: [RobotId]) -> List<Event> {
   old_friend = Robot.new(robot_with(80).temperament, Battery.new(80, 110_000))
   var scene = Scene { crew: Crew.new([robot_with(0, column: 23), old_friend, old_friend]) }
   scene.run(rescue.gardener_delay)
-  for id in helpers { scene.crew.turn_dial(id, :generosity, 10) }
+  for id in helpers { scene.crew.robots[id].temperament.generosity = 100 }
 
   scene.run(6 * 60, is_cold: true)
   scene.events.filter(happened => happened is not :traded(_, _))
@@ -266,9 +266,9 @@ test "to follow its bed, a robot keeps its turn, or else finds one as long, or e
 
 test "a robot that can't afford to follow its bed gives the chore up, and keeps its turn" {
   // It lacks the charge for the trip, for the wait or for its reserve.
-  (column, percent, caution_steps) = each((23, 30, 0), (13, 22, 0), (13, 23, 1))
+  (column, percent, caution) = each((23, 30, 0), (13, 22, 0), (13, 23, 5))
   var crew = crew_off_to_water(percent), events = List<Event>()
-  crew.turn_dial(0, :caution, caution_steps)
+  crew.robots[0].temperament.caution = caution
   before = crew.schedule
   crew.follow_bed(tiles_out(4), tiles_out(column), 0, edit events)
   expect crew.robots[0].state is :free and crew.schedule == before and events == [:gave_up(0)]

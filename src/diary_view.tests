@@ -1,6 +1,7 @@
 // These drive the diary through the whole view, as a player would.
 import ./app { App }
-import ./testing/player { Player, make_timid }
+import ./testing/dials { acorn, timid }
+import ./testing/player { Player }
 import ./testing/screens { day_1, day_2, day_3, day_9, dialog_lines, rows_on }
 import ./testing/times { at, run_to }
 
@@ -20,7 +21,8 @@ fn player_at_noon_on_day_3() -> Player {
 
 test "the diary lists the mornings, and the robots as they were on the selected one" {
   var player = player_at_noon_on_day_3()
-  screen = player.press("{make_timid}d")
+  _ = player.set_dials(timid, [acorn])
+  screen = player.press("d")
   expect rows_on(screen) == [day_3, day_2, day_1]
   robots = ["Acorn, 97%, 5%, 60%, 70%", "Basil, 98%, 30%, 90%, 100%", "Clover, 99%, 15%, 20%, 90%"]
   for robot in robots { expect dialog_lines(screen).has(robot) }
@@ -57,7 +59,7 @@ test "a diary of seven mornings is whole at 80 by 24" {
 fn player_with_ruined_garden() -> Player {
   var player = Player.new()
   run_to(edit player.app, at(2, 6))
-  _ = player.press(make_timid.repeat(3))
+  _ = player.set_dials(timid)
   run_to(edit player.app, at(4, 7))
   player
 }

@@ -2,9 +2,9 @@
 import server/scenarios { write_file }
 import ./app { App }
 import ./save { decode }
+import ./testing/dials { reckless, set_dials }
 import ./testing/golden { day_2_save, stranded_save }
 import ./testing/machine { Window, home_save, on_machine }
-import ./testing/orders { give }
 import ./testing/screens { day_1, day_2, rows_on }
 import ./testing/times { at, run_to }
 
@@ -37,10 +37,7 @@ test "a garden that an earlier version saved still has its news, and so do its m
 
 test "the robots, beds and coins do just what they did in an earlier version" {
   var app = App.new()
-  for id in 0..3 {
-    give(edit app, [:turn_dial(id, :caution, -8), :turn_dial(id, :preferred_charge, -10)])
-  }
-
+  set_dials(edit app.greenhouse, reckless)
   run_to(edit app, at(2, 6))
   earlier = decode(stranded_save).greenhouse
   expect app.greenhouse.crew == earlier.crew and app.greenhouse.garden == earlier.garden

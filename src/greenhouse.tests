@@ -2,6 +2,7 @@ import ./battery { Capacity, Percent }
 import ./floor { Column }
 import ./soundness
 import ./temperament { Caution, PreferredCharge }
+import ./testing/dials { Dials, set_dials }
 import ./testing/fixtures { garden_with, robot_with, steady, tile, without_beds }
 import ./testing/orders { Order, nth_bed }
 import ./testing/times { at, run_for }
@@ -321,7 +322,7 @@ test "however it's played, no order but digging costs a robot its chore without 
 
 test "robots that give up on one bed are in the news in order, which keeps its last 20 items" {
   var greenhouse = Greenhouse.new(), most_quitters = 0
-  for id in 0..robot_count { greenhouse.turn_dial(id, :caution, 8) }
+  set_dials(edit greenhouse, Dials { caution: 40 })
   for _ in 0..6 * minutes_per_day {
     greenhouse.tick()
     job = greenhouse.crew.robots[2].job() else continue

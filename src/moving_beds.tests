@@ -2,6 +2,7 @@
 import server/scenarios { write_file }
 import ./app { App }
 import ./greenhouse { Greenhouse }
+import ./testing/dials { Dials }
 import ./testing/fixtures { tile }
 import ./testing/golden { day_2_save }
 import ./testing/machine { Window, home_save, install, on_machine }
@@ -103,7 +104,7 @@ test "a move that can't be made is refused with its reason, and the mark stays" 
 
 test "a bed can be moved too far away, and the screen says so first" {
   var player = Player.new()
-  _ = player.press("CCCCCCCCccccpppppppppp\t".repeat(3))
+  _ = player.set_dials(Dials { caution: 20, preferred_charge: 50 })
   keys = player.screen().lines()[22..].join("\n")
   _ = player.press_at(tile(10, 1), "m")
   expect player.is_told_too_far(17) and player.screen().contains(keys)
@@ -140,7 +141,7 @@ test "if one robot follows a bed and another gives up, just that one is in the n
   var player = Player.new()
   run_to(edit player.app, at(1, 11, 44))
   before = player.app.greenhouse.journal.news.size
-  _ = player.press("CCCCCCCC\t".repeat(3))
+  _ = player.set_dials(Dials { caution: 40 })
   _ = player.press_at(tile(5, 1), "m")
   expect news_on(player.press_at(tile(23, 6), "m")).last()
     == "Day 1 11:44  Clover couldn't afford to follow its bed, and gave up."

@@ -1,6 +1,7 @@
 import ./floor { Spot }
 import ./greenhouse { Greenhouse, battery_price }
 import ./journal { minutes_per_day }
+import ./testing/dials { Dials, set_dials }
 import ./testing/player { Player }
 import ./testing/times { run_for }
 
@@ -39,12 +40,7 @@ test "the top rank can be won, by a garden that falls short if the dials are lef
   var greenhouse = Greenhouse.new()
   expect rank_from_melons(greenhouse) == :market_garden
 
-  // Every robot gets a caution of 10% and a preferred charge of 90%.
-  for id, (caution, charge) in [(1, 4), (-4, -2), (-1, 0)] {
-    greenhouse.turn_dial(id, :caution, caution)
-    greenhouse.turn_dial(id, :preferred_charge, charge)
-  }
-
+  set_dials(edit greenhouse, Dials { caution: 10, preferred_charge: 90 })
   expect rank_from_melons(greenhouse) == :crystal_palace
 }
 

@@ -1,5 +1,6 @@
 import ./floor { Spot }
-import ./temperament { Dial, Temperament }
+import ./temperament { Temperament }
+import ./testing/dials { Dials, acorn, set_dials }
 import ./testing/player { Player }
 import ./testing/times { run_for }
 
@@ -51,8 +52,7 @@ test "the strip has charge to the left of now, and bookings to the right" {
 test "a turn of a few minutes is on the strip" {
   // With these dials, Acorn only ever needs four minutes or so.
   var greenhouse = Greenhouse.new()
-  greenhouse.turn_dial(0, :caution, 7)
-  greenhouse.turn_dial(0, :preferred_charge, -4)
+  set_dials(edit greenhouse, Dials { caution: 40, preferred_charge: 50 }, [acorn])
   for _ in 0..120 {
     greenhouse.tick()
     turn = greenhouse.crew.schedule.turns[0] else panic("Acorn has no turn")
@@ -79,10 +79,8 @@ fn shows_just(marks: List<Bool>, first: Int, minutes: [Int], now: Int) -> Bool {
 fn game_with(dials: [Temperament; robot_count]) -> Greenhouse {
   var greenhouse = Greenhouse.new()
   for id, wanted in dials {
-    for dial in Dial.all {
-      now_at = greenhouse.crew.robots[id].temperament.level(dial)
-      greenhouse.turn_dial(id, dial, (wanted.level(dial) - now_at) / dial.step)
-    }
+    Temperament { caution, generosity, preferred_charge } = wanted
+    set_dials(edit greenhouse, Dials { caution, generosity, preferred_charge }, [id])
   }
 
   greenhouse

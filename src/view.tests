@@ -1,7 +1,8 @@
 import ./event { Event }
 import ./floor { Spot }
+import ./testing/dials { dial_key, timid }
 import ./testing/fixtures { worn_out_greenhouse }
-import ./testing/player { Player, make_timid }
+import ./testing/player { Player }
 
 // ## The news
 
@@ -28,7 +29,8 @@ test "any item of news is shown whole, with its day" (minute: u32, event: Event)
 
 test "on a timid crew's second afternoon, the screen tells all that has gone wrong" {
   var player = Player.new()
-  _ = player.press(make_timid.repeat(3) + "lkk")
+  _ = player.set_dials(timid)
+  _ = player.press("lkk")
   for _ in 0..33 * 60 { player.app.beat() }
   screen = player.screen()
   expect screen.starts_with("Day 2 15:00")
@@ -45,7 +47,8 @@ test "on a timid crew's second afternoon, the screen tells all that has gone wro
 test "a mark, a refusal on a tile that's too far and both warnings all fit at 80 by 24" {
   var player = Player.new()
   player.app.save_failure = "the disk is full"
-  _ = player.press("{make_timid.repeat(3)}lkkm")
+  _ = player.set_dials(timid)
+  _ = player.press("lkkm")
   (keys, refusal) = each(
     ("hhm", "A tomato needs more sun. Try farther from the wall. This tile is also too far."),
     ("lm", "There's a bed here already. Press x to dig it up. This tile is also too far."),
@@ -78,10 +81,7 @@ fn Player.strike(edit self, keystroke: Keystroke) {
     :mark_or_move(spot) => _ = @press_at(spot else @app.cursor, "m")
     :escape => _ = @press("\x1b")
     :next_robot => _ = @press("\t")
-    :turn(dial, is_up) => {
-      (down, up) = dial_keys(dial)
-      _ = @press("{if is_up { up } else { down }}")
-    }
+    :turn(dial, is_up) => _ = @press(dial_key(dial, is_up))
     :buy_battery => _ = @press("b")
     :pause => _ = @press(" ")
     :wait => _ = @watch(4)
@@ -96,7 +96,7 @@ test "however it's played, the warning is right after each step, and nothing is 
   set_time_limit(120s)
   var player = Player.new()
   if is_worn_out { player.app.greenhouse = worn_out_greenhouse() }
-  if is_timid { _ = player.press(make_timid.repeat(3)) }
+  if is_timid { _ = player.set_dials(timid) }
   _ = player.press("ff")
   for keystroke in keystrokes {
     player.strike(keystroke)

@@ -5,7 +5,9 @@ import ../floor { Column, Spot }
 import ../floor_view
 import ../greenhouse { Greenhouse }
 import ../save
+import ../schedule { RobotId }
 import ../view
+import ./dials { Dials, everyone, keys_to_set }
 import ./fixtures { tiles_out }
 import ./screens { warned_of }
 
@@ -56,8 +58,10 @@ pub fn Player.reopen(edit self) {
   @app = App.reopen(@app.name, save.decode(save.encode(@app.to_save())))
 }
 
-// These keys give a robot 40% caution and 50% preferred charge, and then select the next.
-pub const make_timid = "CCCCCCCCpppppppppp\t"
+// Returns the screen after the keys that set these dials.
+pub fn Player.set_dials(edit self, dials: Dials, robots: [RobotId] = everyone) -> Text {
+  @press(keys_to_set(@app, dials, robots))
+}
 
 // Moves the cursor, and returns the line about the tile that's under it.
 pub fn Player.point_at(edit self, spot: Spot) -> Text {
