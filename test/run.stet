@@ -10,26 +10,11 @@ import tasks
 import unix
 import extra/tui
 
-// Plays the program's output on `screen`, which is a terminal emulator, until that shows `text`.
-fn wait_for(terminal: net.Conn, edit screen: tui.Pane, text: Str) {
-  // The game never stops drawing, so a limit on each read isn't enough.
-  deadline = Clock.monotonic() + 60s
-  while not screen.frame(0).text().contains(text) {
-    if Clock.monotonic() > deadline {
-      panic("it didn't show {text} in time: {screen.frame(0).text()}")
-    }
-
-    output = tasks.limit_waits(10s, () => terminal.next()) catch _ { none }
-    _ = screen.push(output else panic("it didn't show {text}, but {screen.frame(0).text()}"))
-  }
-}
-
-fn resize(terminal: net.Conn, columns: Int, rows: Int) {
-  if Exec.resize(terminal, rows, columns) is not :done { panic("it can't be resized") }
-}
+// A running game, and a terminal emulator that has been given its output so far.
+type Window { game: exec.Child, pane: tui.Pane }
 
 // Starts a game, whose gardens go in the script's own folder.
-fn start() -> exec.Child {
+fn Window.new() -> Window {
   program = settings.program("PROGRAM") else panic("PROGRAM isn't set")
   options = exec.Start {
     input: :terminal,
@@ -41,94 +26,120 @@ fn start() -> exec.Child {
     input_permit: exec.any_input(),
   }
 
-  :started(child) = exec.start(program, options) else panic("it didn't start")
-  child
+  :started(game) = exec.start(program, options) else panic("it didn't start")
+  Window { game, pane: tui.Pane.new(80, 24, 0) }
+}
+
+fn Window.with_terminal<R: Owned, E>(self, use: fn(net.Conn) -> R fails E) -> R {
+  terminal = Exec.stream(@game, :input) else panic("it has no terminal")
+  use(terminal)
+}
+
+// Returns none once the game has closed the terminal.
+fn Window.read(self) -> List<u8>? {
+  @with_terminal(terminal => tasks.limit_waits(10s, () => terminal.next()))
+}
+
+fn Window.screen(self) -> Text { @pane.frame(0).text() }
+
+fn Window.wait_for(edit self, text: Str) {
+  // The game never stops drawing, so a limit on each read isn't enough.
+  deadline = Clock.monotonic() + 60s
+  while not @screen().contains(text) {
+    if Clock.monotonic() > deadline { panic("it didn't show {text} in time: {@screen()}") }
+
+    output = @read() catch _ { none }
+    _ = @pane.push(output else panic("it didn't show {text}, but {@screen()}"))
+  }
+}
+
+fn Window.press(self, keys: Str) { @with_terminal(terminal => terminal.add(keys.bytes)) }
+
+fn Window.resize(self, columns: Int, rows: Int) {
+  resized = @with_terminal(terminal => Exec.resize(terminal, rows, columns))
+  if resized is not :done { panic("it can't be resized") }
+}
+
+fn Window.signal(self, signal: unix.SignalKind) {
+  if Exec.signal(@game, signal, false) is not :done { panic("it can't be signaled") }
 }
 
 // Reads to the end, since it can't end while the terminal's buffer is full.
-fn finish(child: exec.Child) -> exec.StopResult {
-  terminal = Exec.stream(child, :input) else panic("it has no terminal")
-  while tasks.limit_waits(10s, () => terminal.next()) is not none {}
-  exec.wait_for_end(child)
+fn Window.finish(self) -> exec.StopResult {
+  while @read() is not none {}
+  exec.wait_for_end(@game)
 }
 
 fn play_largest_garden() {
-  child = start()
-  terminal = Exec.stream(child, :input) else panic("it has no terminal")
-  var screen = tui.Pane.new(80, 24, 0)
-  wait_for(terminal, edit screen, "30 coins")
-  terminal.add("2".bytes)
-  wait_for(terminal, edit screen, "A tomato bed")
+  var window = Window.new()
+  window.wait_for("30 coins")
+  window.press("2")
+  window.wait_for("A tomato bed")
 
   to_corner = "hk".repeat(8)
   fill_row = "1l".repeat(24) + "h".repeat(23) + "j"
-  terminal.add("{to_corner}{fill_row.repeat(7)}ff".bytes)
-  wait_for(terminal, edit screen, "withered")
-  wait_for(terminal, edit screen, "Day 2")
-  if screen.frame(0).text().contains(" ·  · ") { panic("the garden isn't full") }
+  window.press("{to_corner}{fill_row.repeat(7)}ff")
+  window.wait_for("withered")
+  window.wait_for("Day 2")
+  if window.screen().contains(" ·  · ") { panic("the garden isn't full") }
 
   // A bed has nowhere to go until another is dug up.
-  terminal.add("lmhm".bytes)
-  wait_for(terminal, edit screen, "There's a bed here already")
-  wait_for(terminal, edit screen, "Esc to cancel")
-  terminal.add("\x1b".bytes)
-  wait_for(terminal, edit screen, "tomato from here")
-  terminal.add("xlmhml".bytes)
-  wait_for(terminal, edit screen, "4 min from the socket")
-  terminal.add("1h".bytes)
+  window.press("lmhm")
+  window.wait_for("There's a bed here already")
+  window.wait_for("Esc to cancel")
+  window.press("\x1b")
+  window.wait_for("tomato from here")
+  window.press("xlmhml")
+  window.wait_for("4 min from the socket")
+  window.press("1h")
 
-  // Each robot gets 40% caution and 50% preferred charge.
-  terminal.add("CCCCCCCCpppppppppp\t".repeat(3).bytes)
-  wait_for(terminal, edit screen, "beds are too far")
+  (most_caution, least_preferred_charge) = ("C".repeat(8), "p".repeat(10))
+  window.press("{most_caution}{least_preferred_charge}\t".repeat(3))
+  window.wait_for("beds are too far")
 
   // The dialog shows that the keys before it have been read.
-  resize(terminal, 60, 20)
-  wait_for(terminal, edit screen, "needs 80 columns")
-  terminal.add("xq".bytes)
-  wait_for(terminal, edit screen, "Leave the greenhouse?")
-  resize(terminal, 80, 24)
-  wait_for(terminal, edit screen, "A lettuce bed")
+  window.resize(60, 20)
+  window.wait_for("needs 80 columns")
+  window.press("xq")
+  window.wait_for("Leave the greenhouse?")
+  window.resize(80, 24)
+  window.wait_for("A lettuce bed")
 
-  terminal.add("y".bytes)
-  if finish(child) is not :exited(0) { panic("it didn't end cleanly") }
+  window.press("y")
+  if window.finish() is not :exited(0) { panic("it didn't end cleanly") }
 }
 
 // Opens that garden again, checks which robot was left selected, and selects the next.
-fn reopen(selected: Str, next: Str) -> exec.Child {
-  child = start()
-  terminal = Exec.stream(child, :input) else panic("it has no terminal")
-  var screen = tui.Pane.new(80, 24, 0)
-  wait_for(terminal, edit screen, "PAUSED")
-  wait_for(terminal, edit screen, "beds are too far")
-  wait_for(terminal, edit screen, "▸{selected}")
-  terminal.add("\t".bytes)
-  wait_for(terminal, edit screen, "▸{next}")
-  child
+fn reopen(selected: Str, next: Str) -> Window {
+  var window = Window.new()
+  window.wait_for("PAUSED")
+  window.wait_for("beds are too far")
+  window.wait_for("▸{selected}")
+  window.press("\t")
+  window.wait_for("▸{next}")
+  window
 }
 
-fn stop(child: exec.Child, signal: unix.SignalKind) {
-  if Exec.signal(child, signal, false) is not :done { panic("it can't be signaled") }
-  if finish(child) is not :killed(_) { panic("it didn't end by the signal") }
+fn stop(window: Window, signal: unix.SignalKind) {
+  window.signal(signal)
+  if window.finish() is not :killed(_) { panic("it didn't end by the signal") }
 }
 
 fn expect_second_game_refused() {
-  child = start()
-  terminal = Exec.stream(child, :input) else panic("it has no terminal")
-  var screen = tui.Pane.new(80, 24, 0)
-  wait_for(terminal, edit screen, "home: it's open in another game")
-  if finish(child) is not :exited(1) { panic("the second game wasn't refused") }
+  var window = Window.new()
+  window.wait_for("home: it's open in another game")
+  if window.finish() is not :exited(1) { panic("the second game wasn't refused") }
 }
 
 // Has the game redraw until it has filled the terminal's buffer, and never reads from that again.
-fn terminate_while_stalled(child: exec.Child) {
-  terminal = Exec.stream(child, :input) else panic("it has no terminal")
+fn terminate_while_stalled(window: Window) {
   for _ in 0..60 {
-    terminal.add("\x0c".bytes)
+    window.press("\x0c")
     _ = tasks.sleep(20ms)
   }
 
-  if Exec.signal(child, :term, false) is not :done { panic("it can't be signaled") }
-  _ = exec.wait_for_end(child)
+  window.signal(:term)
+  _ = exec.wait_for_end(window.game)
 }
 
 fn main() {
