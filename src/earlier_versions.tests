@@ -5,6 +5,7 @@ import ./save { decode }
 import ./testing/dials { reckless, set_dials }
 import ./testing/golden { day_2_save, stranded_save }
 import ./testing/machine { Window, home_save, on_machine }
+import ./testing/player { Player }
 import ./testing/screens { day_1, day_2, rows_on }
 import ./testing/times { at, run_to }
 
@@ -33,6 +34,12 @@ test "a garden that an earlier version saved still has its news, and so do its m
     window = Window.new()
     expect window.screen() == screen
   })
+}
+
+test "a stranding that an earlier version saved is red in the news" {
+  var player = Player.new()
+  player.app = App.reopen("home", decode(stranded_save))
+  expect player.is_red("Day 2 03:58  Basil ran flat and is stranded.")
 }
 
 test "the robots, beds and coins do just what they did in an earlier version" {

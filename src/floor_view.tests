@@ -1,6 +1,43 @@
+import ./testing/dials { timid }
 import ./testing/fixtures { robot_with, tile, tiles_out, without_beds }
 import ./testing/player { Player }
+import ./testing/screens { crew_row }
 import ./testing/times { at, run_to }
+
+test "beds show their crops, and robots their chores" {
+  var player = Player.new()
+  _ = player.skip_to(at(1, 6, 1))
+  expect player.tile_at(tile(3, 1)) == "~. " and player.tile_at(tile(4, 5)) == " ♣ "
+
+  chores = [
+    (at(1, 6, 5), tile(3, 1), " A~", "Acorn", "watering"),
+    (at(1, 6, 6), tile(4, 5), " B$", "Basil", "harvesting"),
+    (at(1, 7, 27), tile(10, 5), " B#", "Basil", "weeding"),
+  ]
+  for (minute, spot, shown, robot, doing) in chores {
+    screen = player.skip_to(minute)
+    expect player.tile_at(spot) == shown and crew_row(screen, robot).ends_with(" {doing}")
+  }
+}
+
+test "neglected beds show that they're thirsty, dry and weedy" {
+  var player = Player.new()
+  _ = player.set_dials(timid)
+  _ = player.skip_to(at(1, 16, 36))
+  expect player.tile_at(tile(3, 1)) == "~♣#" and player.tile_at(tile(9, 1)) == "!.#"
+}
+
+test "the cable runs to whoever is charging" {
+  (minute, dock) = each(
+    (at(1, 6, 0), ["▓    A ", "▓◘   B ", "▓    C "]),
+    (at(1, 6, 14), ["▓ ┏━ A ", "▓◘┛  _ ", "▓    _ "]),
+    (at(1, 6, 38), ["▓    A ", "▓◘━━ B ", "▓    C "]),
+    (at(1, 7, 15), ["▓    _ ", "▓◘┓  B ", "▓ ┗━ C "]),
+  )
+  var player = Player.new()
+  screen = player.skip_to(minute)
+  for row, start in dock { expect screen.lines()[4 + row].starts_with(start) }
+}
 
 test "a bed's soil is blue once it's watered, and dries through brown to tan" {
   var planted = Bed { crop: each(Crop.all) }, colors = List<Color>()

@@ -1,4 +1,4 @@
-import server/scenarios { run_command }
+import server/scenarios { main_host, run_command }
 import ./testing/machine { Window, files, on_machine }
 
 with scenarios
@@ -16,5 +16,14 @@ test "a bad name exits with 2, and makes no file" {
     name = each("../x", "Home", "abcdefghijklmnopqrstu", "''", "a.b", "é", "one two")
     expect run_command(name, has_terminal: true).exit_code == 2
     expect files().is_empty()
+  })
+}
+
+test "--help says how to name a garden, and makes no file or folder" {
+  on_machine(() => {
+    folders = main_host().edit_disk(disk => disk.folders)
+    usage = run_command("--help")
+    expect usage.exit_code == 0 and usage.stdout.starts_with("usage: robots [GARDEN]")
+    expect files().is_empty() and main_host().edit_disk(disk => disk.folders) == folders
   })
 }

@@ -1,7 +1,8 @@
 // When a refusal comes and goes on the screen.
 import ./journal { minutes_per_day }
+import ./testing/fixtures { tile }
 import ./testing/player { Player }
-import ./testing/times { run_for }
+import ./testing/times { at, run_for }
 
 test "a refusal is explained until the cursor moves" {
   var player = Player.new()
@@ -24,6 +25,19 @@ test "a refusal is forgotten once an order is carried out" {
   expect player.app.refusal is not none
   _ = player.press(allowed)
   expect player.app.refusal is none
+}
+
+test "a refusal for want of coins lasts until they've been earned" {
+  var player = Player.new()
+  expect player.press_at(tile(16, 3), "3").contains("That costs 40 coins.")
+  short = player.skip_to(at(1, 8, 25))
+  expect short.contains("That costs 40 coins.") and short.contains(" 38 coins")
+
+  enough = player.skip_to(at(1, 8, 26))
+  expect enough.contains(" 44 coins")
+  expect enough.contains(
+    "16 min from the socket. Room for: lettuce (free), tomato (15), melon (40)"
+  )
 }
 
 test "a worn battery isn't called as good as new" {

@@ -1,5 +1,6 @@
 // A player at the view, with no terminal and no files.
 import extra/term_ui as ui
+import extra/tui { Frame }
 import ../app { App }
 import ../floor { Column, Spot }
 import ../floor_view
@@ -10,6 +11,7 @@ import ../view
 import ./dials { Dials, everyone, keys_to_set }
 import ./fixtures { tiles_out }
 import ./screens { warned_of }
+import ./times { run_to }
 
 const beat = 200ms
 
@@ -21,8 +23,18 @@ pub fn Player.new() -> Player {
   player
 }
 
-pub fn Player.screen(edit self) -> Text {
-  @session.render((edit provider) => with ui.View = edit provider { view.show(edit @app) }).text()
+fn Player.frame(edit self) -> Frame {
+  @session.render((edit provider) => with ui.View = edit provider { view.show(edit @app) })
+}
+
+pub fn Player.screen(edit self) -> Text { @frame().text() }
+
+// Whether these words are red, where they first come on the screen.
+pub fn Player.is_red(edit self, words: Str) -> Bool {
+  runs = @frame().runs().flat_map(row => row)
+  run = runs.first_where(each_run => each_run.text.contains(words))
+    else panic("{words} isn't shown")
+  run.style.color is :red
 }
 
 // Returns the screen after these keys.
@@ -50,6 +62,12 @@ pub fn Player.watch(edit self, beats: Size) -> Text {
     _ = @screen()
   }
 
+  @screen()
+}
+
+// Plays on to this minute without drawing, and returns the screen.
+pub fn Player.skip_to(edit self, minute: Int) -> Text {
+  run_to(edit @app, minute)
   @screen()
 }
 

@@ -27,3 +27,9 @@ pub const day_1 = "1, 10, 0, 30, 0, 0, 0, 0%"
 pub const day_2 = "2, 10, 0, 126, 96, 0, 0, 77%"
 pub const day_3 = "3, 10, 0, 214, 88, 0, 0, 77%"
 pub const day_9 = "9, 10, 0, 760, 88, 0, 1, 75%"
+
+// Returns a robot's row of the table.
+pub fn crew_row(screen: Str, robot: Str) -> Text {
+  row = screen.lines().first_where(line => line.trim_prefix("▸").trim_start().starts_with(robot))
+  (row else panic("{robot} isn't in the table")).trim_end()
+}
