@@ -2,19 +2,14 @@
 import ./bed { Crop }
 import ./diary { Diary, MorningsAgo }
 import ./floor { Spot }
+import ./garden_name { Name, default_name }
 import ./greenhouse { Greenhouse }
 import ./help { Page }
 import ./refusal { Refusal }
 import ./save { Save }
-import ./save_file { Name, default_name }
 import ./schedule { RobotId, robot_count }
+import ./speed { Speed }
 import ./temperament { Dial }
-
-pub table Speed | minutes_per_beat: Size {
-  normal        | 1
-  fast          | 4
-  fastest       | 16
-}
 
 pub type Dialog = help(Page) | quit | diary(selected: MorningsAgo) | go_back(MorningsAgo)
 

@@ -9,8 +9,9 @@ import tasks
 import terminal
 import extra/term_ui as ui
 import ./app { App }
+import ./garden_name { Name, default_name }
 import ./save { Save }
-import ./save_file { Name, SaveFile, default_name }
+import ./save_file { SaveFile }
 import ./view
 
 // Look after three greenhouse robots that share one socket. Press ? in the game for help.

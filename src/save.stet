@@ -1,12 +1,12 @@
 // What's kept of a game, and its bytes: a CRC-32, and then the Save in Stet's binary format.
 import bytes { Bytes }
 import crc
-import ./app { Speed }
 import ./diary { Diary }
 import ./floor { Spot }
 import ./greenhouse { Greenhouse }
 import ./schedule { RobotId }
 import ./soundness
+import ./speed { Speed }
 
 const checksum_size = 4
 

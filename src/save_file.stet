@@ -5,13 +5,8 @@ import io
 import settings
 import sha256 { sha256 }
 import unix { Process }
+import ./garden_name { Name }
 import ./save { Save }
-
-pub type Name = Text
-  where 1 <= it.size <= 20 and it.bytes.all(c => c is 'a'..='z' | '0'..='9'),
-    "must be 1 to 20 of a-z and 0-9"
-
-pub const default_name: Name = "home"
 
 pub table Obstacle | message: LogLine {
   in_use           | "it's open in another game"

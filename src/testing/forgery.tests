@@ -1,12 +1,13 @@
 // Saves that have the right checksum, but hold what no play could lead to.
 import bytes { Bytes }
 import crc
-import ../app { App, Speed }
+import ../app { App }
 import ../bed { Bed }
 import ../floor { Spot }
 import ../journal { News, Reading }
 import ../robot { Job, State }
 import ../schedule { Turn }
+import ../speed { Speed }
 import ../temperament { Temperament }
 import ./times { at, run_to }
 
