@@ -1,5 +1,9 @@
-// A garden's files in the game's own folder: NAME.garden is its save, and a game that has it open
-// holds a lock on NAME.lock.
+// A garden's files in the game's own folder: NAME.garden is its save, and NAME.lock is its lock.
+//
+// Two things keep a game from overwriting another's play:
+// 1. A game holds the lock while it has the garden open, which keeps a second game out.
+// 2. The lock can be deleted, or be out of reach. So a game also replaces the save only if that's
+//    missing or is its own, and hasn't changed since it looked.
 import file_changes { Snapshot }
 import io
 import settings
@@ -17,47 +21,50 @@ pub Obstacle is Shown {
   fn text(self) -> LogLine { @message }
 }
 
-// The lock may only be had partway through a game, by a save in the view's task.
-pub shared port HeldLock = LockHolder { is_held, hold }
-default HeldLock = LockHolder {}
+// What this game knows of its garden's files.
+pub type SaveFile {
+  garden: Name,
+  // This is none until the game has been able to take it.
+  lock: io.Lock? = none,
+  // The digests of the save that it last read or wrote, and of any that it has tried to write
+  // since. One that failed may already have replaced the file.
+  own_saves: List<[u8; 32]> = [],
+}
 
-pub type LockHolder { lock: io.Lock? = none }
+// The game's one SaveFile. It's a port because the view and a signal save from different tasks.
+pub shared port Opened = SaveFile { name, has_lock, keep_lock, is_own, note_attempt, note_contents }
 
-pub fn LockHolder.is_held(self) -> Bool { @lock is not none }
+pub fn SaveFile.name(self) -> Name { @garden }
 
-pub fn LockHolder.hold(edit self, take lock: io.Lock) { @lock = lock }
+pub fn SaveFile.has_lock(self) -> Bool { @lock is not none }
 
-// What the save may hold if no other game has written it: what this game last read or saved, and
-// what it has tried to save since. A save that fails may already have replaced the file.
-pub shared port Familiar = Digests { has, add, reset_to }
-default Familiar = Digests {}
+pub fn SaveFile.keep_lock(edit self, take lock: io.Lock) { @lock = lock }
 
-pub type Digests { digests: List<[u8; 32]> = [] }
+pub fn SaveFile.is_own(self, contents: [u8]) -> Bool { @own_saves.has(sha256(contents)) }
 
-pub fn Digests.has(self, contents: [u8]) -> Bool { @digests.has(sha256(contents)) }
+// The file may hold these bytes from now on.
+pub fn SaveFile.note_attempt(edit self, contents: [u8]) { @own_saves.push_unique(sha256(contents)) }
 
-pub fn Digests.add(edit self, contents: [u8]) { @digests.push_unique(sha256(contents)) }
+// The file is known to hold these bytes.
+pub fn SaveFile.note_contents(edit self, contents: [u8]) { @own_saves = [sha256(contents)] }
 
-pub fn Digests.reset_to(edit self, contents: [u8]) { @digests = [sha256(contents)] }
-
-pub type SaveFile { name: Name }
-
-// Returns the file, and what was saved in it unless the name is unused.
-pub fn open(take name: Name) -> (SaveFile, Save?) {
+// Returns the file, to provide as `Opened`, and what was saved in it unless the name is unused.
+pub fn open(name: Name) -> (SaveFile, Save?) {
   // A save that's refused is left untouched.
   claim never uses files except [files.read, io.make_folders, io.lock]
 
   // With nowhere to put a lock, play goes on. Each save tries again, and says why it can't.
+  var file = SaveFile { garden: name }
   {
-    HeldLock.hold(try_lock(name) else fail Obstacle.in_use)
+    file.keep_lock(try_lock(name) else fail Obstacle.in_use)
   } catch io.Error(_) | settings.Invalid(_) {}
 
-  contents = read(name) else return (SaveFile { name }, none)
-  Familiar.reset_to(contents)
-  (SaveFile { name }, save.decode(contents))
+  contents = read(name) else return (file, none)
+  file.note_contents(contents)
+  (file, save.decode(contents))
 }
 
-pub fn SaveFile.write(self, game: Save) {
+pub fn write(game: Save) {
   claim before Snapshot.replace_if_unchanged(_, _, written, _) { save.decode(written) returned _ }
   claim never uses files except [
     files.read,
@@ -69,34 +76,42 @@ pub fn SaveFile.write(self, game: Save) {
 
   // The lock can be deleted, so it's this that keeps another game's play safe.
   claim before Snapshot.replace_if_unchanged(replaced, _, _, _) {
-    if replaced.bytes is some(found) { last Familiar.has(found) returned true }
+    if replaced.bytes is some(found) { last Opened.is_own(found) returned true }
   }
 
+  name = Opened.name()
   contents = save.encode(game)
   _ = save.decode(contents)  // One that wouldn't open mustn't replace one that does.
   loop {
-    replaced = @prepare_to_replace()
-    Familiar.add(contents)
+    new_lock = renew_lock(name)
+    replaced = read_own_save(name)
+
+    // This comes second, so that a game which may not save doesn't go on to keep others out.
+    if take new_lock is some(lock) { Opened.keep_lock(lock) }
 
     // Unlike `io.update`, this writes even the same bytes, so that opening finds a full disk.
-    replaced.replace_if_unchanged(path(@name), contents) catch io.Error { reason: :changed, .. } {
+    Opened.note_attempt(contents)
+    replaced.replace_if_unchanged(path(name), contents) catch io.Error { reason: :changed, .. } {
       continue  // It may only have been deleted.
     }
 
-    Familiar.reset_to(contents)
+    Opened.note_contents(contents)
     return
   }
 }
 
-// Returns what the save holds, if this game may replace that. Even a game that has the lock tries
-// for it, in case it has been deleted in the meantime.
-fn SaveFile.prepare_to_replace(self) -> Snapshot {
-  new_lock = try_lock(@name)
-  if new_lock is none and not HeldLock.is_held() { fail Obstacle.in_use }
+// Even a game that has the lock tries for it, in case it has been deleted. Returns none if it's
+// busy, since that may be this game's own. If the game has never had it, that's a failure.
+fn renew_lock(name: Name) -> io.Lock? {
+  new_lock = try_lock(name)
+  if new_lock is none and not Opened.has_lock() { fail Obstacle.in_use }
+  new_lock
+}
 
-  contents = read(@name)
-  if contents is some(found) and not Familiar.has(found) { fail Obstacle.saved_elsewhere }
-  if take new_lock is some(lock) { HeldLock.hold(lock) }
+// Fails if there's a save, and it isn't this game's own.
+fn read_own_save(name: Name) -> Snapshot {
+  contents = read(name)
+  if contents is some(found) and not Opened.is_own(found) { fail Obstacle.saved_elsewhere }
   Snapshot { bytes: contents }
 }
 
