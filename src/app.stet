@@ -26,7 +26,7 @@ pub data App {
   marked: Spot? = none,
   // Why the player's last order wasn't carried out, for as long as that reason holds.
   refusal: Refusal? = none,
-  // What main is to save next. It's a copy, since a beat may run on past 06:00.
+  // What autosave is to save next. It's a copy, since a beat may run on past 06:00.
   due_save: Save? = none,
   // Why the latest save failed, if it did.
   save_failure: Text? = none,
