@@ -4,7 +4,7 @@ import ./temperament { Caution, Temperament }
 import ./testing/dials { Dials, acorn, basil, reckless }
 import ./testing/fixtures { robot_with, steady, tile, without_beds }
 import ./testing/player { Player }
-import ./testing/screens { news_on }
+import ./testing/screens { headline_of, news_on }
 import ./testing/times { at, run_to }
 import ./wording
 
@@ -23,7 +23,7 @@ fn expect_right_advice(id: RobotId, caution: Caution, capacity: Capacity) {
     ""
   }
 
-  expect greenhouse.journal.news.map(item => wording.headline(item.event))
+  expect greenhouse.journal.news.map(headline_of)
     == ["{wording.name(id)} ran flat and is stranded.{advice}"]
 }
 

@@ -5,6 +5,7 @@ import ./temperament { Caution, PreferredCharge }
 import ./testing/dials { Dials, set_dials }
 import ./testing/fixtures { garden_with, robot_with, steady, tile, without_beds }
 import ./testing/orders { Order, nth_bed }
+import ./testing/screens { headline_of }
 import ./testing/times { at, run_for }
 import ./wording
 
@@ -112,7 +113,7 @@ test "the player is told who is stranded, and who tows them" {
     "waiting for its turn / waiting for its turn",
     "charging / waiting for its turn",
   ]
-  expect greenhouse.journal.news.map(item => wording.headline(item.event))
+  expect greenhouse.journal.news.map(headline_of)
     == ["Acorn ran flat and is stranded. More caution would help.", "Basil towed Acorn home."]
 }
 
@@ -289,15 +290,14 @@ test "a reckless crew keeps those rules for a week, as its batteries wear out" {
 fn Greenhouse.order_and_check_news(edit self, order: Order) {
   before = self
   @play(order) catch Refusal(_) {}
-  var expected = before.journal.news.map(item => (item.minute, wording.headline(item.event)))
+  var expected = before.journal.news.map(item => (item.minute, headline_of(item)))
   for id, was in before.crew.robots {
     if order is not :dig_up(_) and was.job() is not none and @crew.robots[id].job() is none {
       expected.push((@now, "{wording.name(id)} couldn't afford to follow its bed, and gave up."))
     }
   }
 
-  expect @journal.news.map(item => (item.minute, wording.headline(item.event)))
-    == expected.last_items(20)
+  expect @journal.news.map(item => (item.minute, headline_of(item))) == expected.last_items(20)
   expect @journal.reading(0, 1) == before.journal.reading(0, 1) and soundness.is_playable(self)
 }
 

@@ -30,8 +30,8 @@ pub fn Journal.new() -> Journal { Journal { day: Deque(), news: [], best_day: 0 
 pub fn Journal.record(edit self, minute: Int, readings: [Reading; robot_count], events: [Event]) {
   var entry = Entry {
     readings,
-    losses: events.count(happened => happened is :lost(_, _)),
-    strandings: events.count(happened => happened is :ran_flat(_, _)),
+    losses: events.count(happened => happened.story() is some(:loss(_, _))),
+    strandings: events.count(happened => happened.story() is some(:stranding(_, _))),
   }
 
   for happened in events {
@@ -46,7 +46,7 @@ pub fn Journal.record(edit self, minute: Int, readings: [Reading; robot_count], 
 
 pub fn Journal.add_news(edit self, minute: Int, events: [Event]) {
   for happened in events {
-    if happened is not :earned(_) { @news.push(News { minute, event: happened }) }
+    if happened.story() is not none { @news.push(News { minute, event: happened }) }
   }
 
   if @news.size > news_kept { @news.remove_range(0, @news.size - news_kept) }

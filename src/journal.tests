@@ -23,6 +23,12 @@ test "shares are of the minutes so far" {
   expect journal.reading(0, 4) == charging and journal.reading(0, 5) is none
 }
 
+test "earnings aren't news, and any other event is" (event: Event) {
+  var journal = Journal.new()
+  journal.add_news(0, [event])
+  expect journal.news.is_empty() == (event is :earned(_))
+}
+
 test "only the latest news is kept" {
   var journal = Journal.new()
   for minute in 0..50 { journal.record(minute, [resting; 3], [:ran_flat(0, none)]) }

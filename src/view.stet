@@ -124,10 +124,11 @@ fn warning(greenhouse: Greenhouse) {
 fn news(items: [News]) {
   ui.with_size((_, rows) => {
     for item in items.last_items(rows) {
-      is_bad = item.event is :ran_flat(_, _) | :stranded(_) | :lost(_, _)
+      story = item.event.story() else continue
+      is_bad = story is :stranding(_, _) | :loss(_, _)
       style = if is_bad { palette.alarm } else { palette.plain }
       time = wording.day_and_time(item.minute)
-      ui.label(" {time}  {wording.headline(item.event)}", style: style)
+      ui.label(" {time}  {wording.headline(story)}", style: style)
     }
   })
 }

@@ -58,8 +58,13 @@ test "any item of news is shown whole, with its day" (minute: u32, event: Event)
     news([News { minute, event }])
   })
 
+  story = event.story() else {
+    expect event is :earned(_) and frame.text().is_blank()
+    return
+  }
+
   expect frame.text().trim()
-    == "Day {minute / 1_440 + 1} {wording.clock(minute)}  {wording.headline(event)}"
+    == "Day {minute / 1_440 + 1} {wording.clock(minute)}  {wording.headline(story)}"
 }
 
 // ## Fitting it all in 80 by 24

@@ -1,7 +1,7 @@
 // How the game's state is put into words.
 import ./advice { Advice }
 import ./bed { Bed, Crop }
-import ./event { Event }
+import ./event { Story }
 import ./floor { Spot }
 import ./greenhouse { Greenhouse }
 import ./journal { Journal, minutes_per_day }
@@ -112,18 +112,17 @@ fn errand(robot: Robot) -> Text {
   }
 }
 
-pub fn headline(happened: Event) -> Text {
-  match happened {
-    :earned(coins) => "A harvest earned {coins} coins."
-    :lost(crop, :withered) => "A {crop.name} withered for lack of water."
-    :lost(crop, :rotted) => "A {crop.name} rotted before anyone picked it."
-    :traded(asker, giver) => "{name(giver)} traded turns to let {name(asker)} charge first."
-    :ran_flat(id, none) | :stranded(id) => "{name(id)} ran flat and is stranded."
-    :ran_flat(id, some(advice)) =>
+pub fn headline(story: Story) -> Text {
+  match story {
+    :loss(crop, :withered) => "A {crop.name} withered for lack of water."
+    :loss(crop, :rotted) => "A {crop.name} rotted before anyone picked it."
+    :trade(asker, giver) => "{name(giver)} traded turns to let {name(asker)} charge first."
+    :stranding(id, none) => "{name(id)} ran flat and is stranded."
+    :stranding(id, some(advice)) =>
       "{name(id)} ran flat and is stranded. {remedy(advice)} would help."
-    :towed_home(helper, friend) => "{name(helper)} towed {name(friend)} home."
-    :wheeled_home(id) => "No friend could fetch {name(id)}, so you wheeled it home."
-    :gave_up(id) => "{name(id)} couldn't afford to follow its bed, and gave up."
+    :tow(helper, friend) => "{name(helper)} towed {name(friend)} home."
+    :wheeling_home(id) => "No friend could fetch {name(id)}, so you wheeled it home."
+    :giving_up(id) => "{name(id)} couldn't afford to follow its bed, and gave up."
   }
 }
 

@@ -4,7 +4,7 @@ test "the day changes at midnight" {
 
 test "the news of a trade says who gave way to whom" {
   (asker, giver) = (0, 2)
-  expect headline(:traded(asker, giver)) == "Clover traded turns to let Acorn charge first."
+  expect headline(:trade(asker, giver)) == "Clover traded turns to let Acorn charge first."
 }
 
 test "a bed that's too far is still described in full, in 80 columns" {

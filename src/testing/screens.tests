@@ -1,4 +1,6 @@
 // Reading a screen's text, and what several tests expect to find in it.
+import ../journal { News }
+import ../wording
 
 // Returns the number of beds in the screen's warning, or none if it has no warning.
 pub fn warned_of(screen: Str) -> Int? {
@@ -32,4 +34,8 @@ pub const day_9 = "9, 10, 0, 760, 88, 0, 1, 75%"
 pub fn crew_row(screen: Str, robot: Str) -> Text {
   row = screen.lines().first_where(line => line.trim_prefix("▸").trim_start().starts_with(robot))
   (row else panic("{robot} isn't in the table")).trim_end()
+}
+
+pub fn headline_of(item: News) -> Text {
+  wording.headline(item.event.story() else panic("{item.event} isn't news"))
 }
