@@ -1,6 +1,5 @@
 // The screen's layout, and what each key does.
 import extra/term_ui as ui
-import extra/tui { Run }
 import ./app { App }
 import ./crew_view
 import ./diary { MorningsAgo }
@@ -8,7 +7,8 @@ import ./diary_view
 import ./floor_view
 import ./greenhouse { Greenhouse, battery_price }
 import ./help
-import ./journal { News }
+import ./key_line
+import ./news_view
 import ./palette
 import ./rank
 import ./reach
@@ -79,15 +79,15 @@ fn game(app: App) {
   )
   if app.save_failure is not none { ui.label(" {wording.save_warning}", style: palette.alarm) }
   warning(app.greenhouse)
-  news(app.greenhouse.journal.news)
-  key_line([
+  news_view.show(app.greenhouse.journal.news)
+  key_line.show([
     ("tab", "robot"),
     ("c/C", "caution"),
     ("g/G", "generosity"),
     ("p/P", "preferred charge"),
     ("b", "battery ({battery_price})"),
   ])
-  key_line([
+  key_line.show([
     ("arrows", "go"),
     ("1-3", "lay"),
     ("x", "dig"),
@@ -118,30 +118,6 @@ fn warning(greenhouse: Greenhouse) {
   if beds > 0 {
     ui.label(" {wording.too_far_warning(beds)}", style: palette.gold)
   }
-}
-
-// Fills the rows that are left with the latest news.
-fn news(items: [News]) {
-  ui.with_size((_, rows) => {
-    for item in items.last_items(rows) {
-      story = item.event.story() else continue
-      is_bad = story is :stranding(_, _) | :loss(_, _)
-      style = if is_bad { palette.alarm } else { palette.plain }
-      time = wording.day_and_time(item.minute)
-      ui.label(" {time}  {wording.headline(story)}", style: style)
-    }
-  })
-}
-
-fn key_line(keys: [(Str, Str)]) {
-  var runs = List<Run>()
-  for (key, action) in keys {
-    if not runs.is_empty() { runs.push(Run { text: "  " }) }
-    runs.push(Run { text: key, style: palette.strong })
-    runs.push(Run { text: " {action}", style: palette.muted })
-  }
-
-  ui.styled_text(runs, wraps: false)
 }
 
 fn garden_keys(edit app: App) {
@@ -181,7 +157,7 @@ fn help_dialog(edit app: App, page: help.Page, is_too_small: Bool) {
 
   ui.dialog("help", "Three Robots and One Socket", width: :fixed(78), gap: 1, () => {
     ui.text(help.text(page))
-    key_line([("space", other_title), ("esc", "back to the greenhouse")])
+    key_line.show([("space", other_title), ("esc", "back to the greenhouse")])
     if not is_too_small and ui.is_pressed(:char(' ')) { app.dialog = :help(other_page) }
     if ui.is_pressed(:escape) or ui.is_pressed(:char('?')) or ui.is_pressed(:char('q')) {
       app.dialog = none
@@ -192,7 +168,7 @@ fn help_dialog(edit app: App, page: help.Page, is_too_small: Bool) {
 fn diary_dialog(edit app: App, selected: MorningsAgo, is_too_small: Bool) {
   ui.dialog("diary", "Diary", width: :fixed(74), gap: 1, () => {
     diary_view.show(app.diary, selected)
-    key_line([("up/down", "select"), ("enter", "go back to that morning"), ("esc", "close")])
+    key_line.show([("up/down", "select"), ("enter", "go back to that morning"), ("esc", "close")])
     if ui.is_pressed(:escape) { app.dialog = none }
     if is_too_small { return }
 
@@ -209,7 +185,7 @@ fn go_back_dialog(edit app: App, ago: MorningsAgo, is_too_small: Bool) {
   day = wording.day(app.diary.mornings[ago].now)
   ui.dialog("go back", "Go back to the morning of day {day}?", gap: 1, () => {
     ui.text("Everything since then will be lost.")
-    key_line([("y", "go back"), ("n", "stay")])
+    key_line.show([("y", "go back"), ("n", "stay")])
     if ui.is_pressed(:char('n')) or ui.is_pressed(:escape) { app.dialog = :diary(ago) }
     if not is_too_small and ui.is_pressed(:char('y')) { app.go_back(ago) }
   })
@@ -224,7 +200,7 @@ fn quit_dialog(edit app: App) {
       ui.text("The garden {app.name} will be saved only if one more try works.")
     }
 
-    key_line([("y", "leave"), ("n", "stay")])
+    key_line.show([("y", "leave"), ("n", "stay")])
     if ui.is_pressed(:char('y')) { ui.quit() }
     if ui.is_pressed(:char('n')) or ui.is_pressed(:escape) { app.dialog = none }
   })
