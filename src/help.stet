@@ -4,6 +4,10 @@ import ./bed { Crop }
 
 pub type Page = first | second
 
+pub fn Page.other(self) -> Page {
+  if self is :first { :second } else { :first }
+}
+
 pub fn text(page: Page) -> Text {
   match page {
     :first => basics

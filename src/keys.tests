@@ -1,5 +1,4 @@
 import extra/tui
-import ./app { App, Dialog }
 import ./floor { Spot }
 import ./greenhouse { battery_price }
 import ./journal { minutes_per_day }

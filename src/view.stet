@@ -1,19 +1,17 @@
-// The screen's layout, and what each key does.
+// The screen's layout. The *_view modules and dialogs draw its parts, and keys takes the input.
 import extra/term_ui as ui
 import ./app { App }
 import ./crew_view
-import ./diary { MorningsAgo }
-import ./diary_view
+import ./dialogs
 import ./floor_view
 import ./greenhouse { Greenhouse, battery_price }
-import ./help
 import ./key_line
+import ./keys
 import ./news_view
 import ./palette
 import ./rank
 import ./reach
 import ./strip_view
-import ./temperament { Dial }
 import ./wording
 
 const beat = 200ms
@@ -32,28 +30,14 @@ pub fn show(edit app: App) {
     }
   })
 
-  if ui.is_pressed(:char('q')) { app.dialog = :quit }
-
-  match app.dialog {
-    some(:help(page)) => help_dialog(edit app, page, is_too_small)
-    some(:quit) => quit_dialog(edit app)
-    some(:diary(selected)) => diary_dialog(edit app, selected, is_too_small)
-    some(:go_back(ago)) => go_back_dialog(edit app, ago, is_too_small)
-    none => {}
-  }
+  keys.handle(edit app, none, is_too_small)
+  if app.dialog is some(dialog) { dialogs.show(edit app, dialog, is_too_small) }
 }
 
-// The clock and the orders belong in here, so that they only run while the game is drawn.
+// The clock belongs in here, so that it only runs while the game is drawn.
 fn play(edit app: App, columns: Size) {
   if app.is_running() and ui.every("beat", beat) { app.beat() }
   ui.column(width: :fixed(min(columns, strip_view.max_width)), height: :fill, () => game(app))
-
-  garden_keys(edit app)
-  robot_keys(edit app)
-  if ui.is_pressed(:char(' ')) { app.is_paused = not app.is_paused }
-  if ui.is_pressed(:char('f')) { app.change_speed() }
-  if ui.is_pressed(:char('d')) { app.dialog = :diary(0) }
-  if ui.is_pressed(:char('?')) { app.dialog = :help(:first) }
 }
 
 fn game(app: App) {
@@ -118,90 +102,4 @@ fn warning(greenhouse: Greenhouse) {
   if beds > 0 {
     ui.label(" {wording.too_far_warning(beds)}", style: palette.gold)
   }
-}
-
-fn garden_keys(edit app: App) {
-  if ui.is_pressed(:left) or ui.is_pressed(:char('h')) { app.move_cursor(-1, 0) }
-  if ui.is_pressed(:right) or ui.is_pressed(:char('l')) { app.move_cursor(1, 0) }
-  if ui.is_pressed(:up) or ui.is_pressed(:char('k')) { app.move_cursor(0, -1) }
-  if ui.is_pressed(:down) or ui.is_pressed(:char('j')) { app.move_cursor(0, 1) }
-  if ui.is_pressed(:char('1')) { app.lay(:lettuce) }
-  if ui.is_pressed(:char('2')) { app.lay(:tomato) }
-  if ui.is_pressed(:char('3')) { app.lay(:melon) }
-  if ui.is_pressed(:char('x')) { app.dig_up() }
-  if ui.is_pressed(:char('m')) { app.mark_or_move() }
-  if app.marked is not none and ui.is_pressed(:escape) { app.clear_mark() }
-}
-
-fn robot_keys(edit app: App) {
-  if ui.is_pressed(:tab) { app.select_next_robot() }
-  if ui.is_pressed(:char('b')) { app.buy_battery() }
-  for dial in Dial.all {
-    (down, up) = dial_keys(dial)
-    if ui.is_pressed(:char(down)) { app.turn_dial(dial, -1) }
-    if ui.is_pressed(:char(up)) { app.turn_dial(dial, 1) }
-  }
-}
-
-table dial_keys(dial: Dial) -> (Char, Char) {
-  :caution          => ('c', 'C')
-  :generosity       => ('g', 'G')
-  :preferred_charge => ('p', 'P')
-}
-
-fn help_dialog(edit app: App, page: help.Page, is_too_small: Bool) {
-  (other_page, other_title) = match page {
-    :first => (help.Page.second, "crops, moving, the diary and saving")
-    :second => (help.Page.first, "first page")
-  }
-
-  ui.dialog("help", "Three Robots and One Socket", width: :fixed(78), gap: 1, () => {
-    ui.text(help.text(page))
-    key_line.show([("space", other_title), ("esc", "back to the greenhouse")])
-    if not is_too_small and ui.is_pressed(:char(' ')) { app.dialog = :help(other_page) }
-    if ui.is_pressed(:escape) or ui.is_pressed(:char('?')) or ui.is_pressed(:char('q')) {
-      app.dialog = none
-    }
-  })
-}
-
-fn diary_dialog(edit app: App, selected: MorningsAgo, is_too_small: Bool) {
-  ui.dialog("diary", "Diary", width: :fixed(74), gap: 1, () => {
-    diary_view.show(app.diary, selected)
-    key_line.show([("up/down", "select"), ("enter", "go back to that morning"), ("esc", "close")])
-    if ui.is_pressed(:escape) { app.dialog = none }
-    if is_too_small { return }
-
-    if ui.is_pressed(:char('d')) { app.dialog = none }
-    if ui.is_pressed(:enter) { app.dialog = :go_back(selected) }
-    if ui.is_pressed(:up) or ui.is_pressed(:char('k')) { app.dialog = :diary(max(selected - 1, 0)) }
-    if ui.is_pressed(:down) or ui.is_pressed(:char('j')) {
-      app.dialog = :diary(min(selected + 1, app.diary.mornings.size - 1))
-    }
-  })
-}
-
-fn go_back_dialog(edit app: App, ago: MorningsAgo, is_too_small: Bool) {
-  day = wording.day(app.diary.mornings[ago].now)
-  ui.dialog("go back", "Go back to the morning of day {day}?", gap: 1, () => {
-    ui.text("Everything since then will be lost.")
-    key_line.show([("y", "go back"), ("n", "stay")])
-    if ui.is_pressed(:char('n')) or ui.is_pressed(:escape) { app.dialog = :diary(ago) }
-    if not is_too_small and ui.is_pressed(:char('y')) { app.go_back(ago) }
-  })
-}
-
-fn quit_dialog(edit app: App) {
-  ui.dialog("quit", "Leave the greenhouse?", gap: 1, () => {
-    if app.save_failure is none {
-      ui.text("The garden {app.name} will be saved.")
-    } else {
-      ui.text("The last save failed.", style: palette.alarm)
-      ui.text("The garden {app.name} will be saved only if one more try works.")
-    }
-
-    key_line.show([("y", "leave"), ("n", "stay")])
-    if ui.is_pressed(:char('y')) { ui.quit() }
-    if ui.is_pressed(:char('n')) or ui.is_pressed(:escape) { app.dialog = none }
-  })
 }

@@ -1,4 +1,5 @@
 import ./floor { Spot }
+import ./temperament { Dial }
 import ./testing/dials { dial_key, timid }
 import ./testing/fixtures { worn_out_greenhouse }
 import ./testing/player { Player }
