@@ -69,13 +69,22 @@ pub fn draw(edit frame: Frame, greenhouse: Greenhouse, cursor: Spot, marked: Spo
   }
 }
 
-// Brackets leave room for just one robot, so any more are counted. Those at the ramp are in their
-// bays.
+// Returns the robots that are drawn on a tile. Those at the ramp are drawn in their bays instead.
+fn robots_on(robots: [Robot], spot: Spot) -> List<RobotId> {
+  var ids = List<RobotId>()
+  for id, robot in robots {
+    if robot.spot == spot and spot != floor.socket { ids.push(id) }
+  }
+
+  ids
+}
+
+// Brackets leave room for just one robot, so any more are counted.
 fn bracket(edit frame: Frame, robots: [Robot], spot: Spot, left: Str, right: Str, style: Style) {
   put_on(edit frame, spot, 0, left, style)
   put_on(edit frame, spot, 2, right, style)
-  sharing = robots.count(robot => robot.spot == spot)
-  if sharing > 1 and spot != floor.socket { put_on(edit frame, spot, 1, "{sharing}", style) }
+  sharing = robots_on(robots, spot).size
+  if sharing > 1 { put_on(edit frame, spot, 1, "{sharing}", style) }
 }
 
 fn put_on(edit frame: Frame, spot: Spot, offset: Int, text: Str, style: Style) {
@@ -151,13 +160,10 @@ fn draw_dock(edit frame: Frame, greenhouse: Greenhouse) {
 // A robot fills its tile, unless it's sharing it, when each gets a column.
 fn draw_robots(edit frame: Frame, robots: [Robot; schedule.robot_count]) {
   for id, robot in robots {
-    if robot.spot == floor.socket { continue }
-    if robots.count(other => other.spot == robot.spot) == 1 {
-      put_on(edit frame, robot.spot, 0, sprite(id, robot), palette.robot_badge(id))
-    } else {
-      place = robots[..id].count(other => other.spot == robot.spot)
-      put_on(edit frame, robot.spot, place, wording.initial(id), palette.robot_badge(id))
-    }
+    sharing = robots_on(robots, robot.spot)
+    place = sharing.find(id) else continue
+    text = if sharing.size == 1 { sprite(id, robot) } else { wording.initial(id) }
+    put_on(edit frame, robot.spot, place, text, palette.robot_badge(id))
   }
 }
 

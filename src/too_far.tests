@@ -2,7 +2,7 @@
 import ./floor { Spot }
 import ./reach
 import ./testing/dials { Dials, acorn, basil, clover, everyone, timid }
-import ./testing/fixtures { worn_out_greenhouse }
+import ./testing/fixtures { tile, worn_out_greenhouse }
 import ./testing/player { Player, count_beds_out_of_range }
 import ./testing/screens { warned_of }
 
@@ -42,6 +42,10 @@ test "the ramp is never too far" {
   player.app.greenhouse = worn_out_greenhouse()
   _ = player.set_dials(timid)
   expect player.is_told_too_far(1) and not player.is_told_too_far(0)
+
+  _ = player.press_at(tile(3, 1), "m")
+  refused = player.press_at(floor.socket, "m")
+  expect refused.contains("The robots need this ramp") and not refused.contains("also too far")
 }
 
 // ## The warning

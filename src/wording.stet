@@ -42,24 +42,32 @@ pub fn excuse(reason: Refusal) -> Text {
 
 pub const move_prompt = "Press m to move the »marked« bed to the cursor, or Esc to cancel"
 
+// What the player is told of a tile. The ramp takes no bed, so it's never called too far.
+type Place = ramp | in_reach | too_far
+
+fn place_of(greenhouse: Greenhouse, spot: Spot) -> Place {
+  if spot == floor.socket { return :ramp }
+  if reach.is_too_far(greenhouse.crew.robots, spot) { :too_far } else { :in_reach }
+}
+
 // Returns what to add to a refusal, which hides the line about the tile.
 pub fn too_far_note(greenhouse: Greenhouse, spot: Spot) -> Str {
-  is_too_far = spot != floor.socket and reach.is_too_far(greenhouse.crew.robots, spot)
-  if is_too_far { " This tile is also too far." } else { "" }
+  if place_of(greenhouse, spot) is :too_far { " This tile is also too far." } else { "" }
 }
 
 // The longest of these lines take all of the screen's 80 columns.
 pub fn tile(greenhouse: Greenhouse, spot: Spot) -> Text {
-  if spot == floor.socket { return "The ramp to the socket." }
+  place = place_of(greenhouse, spot)
+  if place is :ramp { return "The ramp to the socket." }
 
-  is_too_far = reach.is_too_far(greenhouse.crew.robots, spot)
+  is_too_far = place is :too_far
   if greenhouse.garden.beds.get(spot) is some(planted) { return bed_report(planted, is_too_far) }
 
-  place = if is_too_far { "from socket, too far" } else { "from the socket" }
+  distance_note = if is_too_far { "from socket, too far" } else { "from the socket" }
   choices = Crop.all
     .filter(crop => crop.first_column <= spot.column)
     .map(crop => "{crop.name} ({if crop.price == 0 { "free" } else { "{crop.price}" }})")
-  "{spot.distance(floor.socket)} min {place}. Room for: {choices.join(", ")}"
+  "{spot.distance(floor.socket)} min {distance_note}. Room for: {choices.join(", ")}"
 }
 
 fn bed_report(planted: Bed, is_too_far: Bool) -> Text {
