@@ -1,4 +1,4 @@
-import ./journal { minutes_per_day }
+import ./clock { minutes_per_day }
 import ./testing/orders { Orders, give }
 import ./testing/times { at, run_for, run_to }
 

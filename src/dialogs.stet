@@ -1,6 +1,7 @@
 // The four dialogs: the help, the diary, and the questions on going back and on leaving.
 import extra/term_ui as ui
 import ./app { App, Dialog }
+import ./clock
 import ./diary { Diary, MorningsAgo }
 import ./diary_view
 import ./help { Page }
@@ -30,7 +31,7 @@ fn heading(diary: Diary, dialog: Dialog) -> Heading {
     :help(_) => Heading { name: "help", title: "Three Robots and One Socket", width: 78 }
     :diary(_) => Heading { name: "diary", title: "Diary", width: 74 }
     :go_back(ago) => {
-      day = wording.day(diary.mornings[ago].now)
+      day = clock.day(diary.mornings[ago].now)
       Heading { name: "go back", title: "Go back to the morning of day {day}?" }
     }
     :quit => Heading { name: "quit", title: "Leave the greenhouse?" }

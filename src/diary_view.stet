@@ -1,6 +1,7 @@
 // The diary's page: a row for each morning, and the robots as they were on the selected one.
 import extra/term_ui as ui
 import extra/tui { Style }
+import ./clock
 import ./diary { Diary, MorningsAgo }
 import ./greenhouse { Greenhouse }
 import ./palette
@@ -28,7 +29,7 @@ pub fn show(diary: Diary, selected: MorningsAgo) {
 
 fn row(morning: Greenhouse) -> Text {
   cells([
-    ("{wording.day(morning.now)}", 5),
+    ("{clock.day(morning.now)}", 5),
     ("{morning.garden.beds.size}", 6),
     ("{morning.garden.beds.count((_, bed) => bed.is_dry())}", 11),
     ("{morning.garden.coins}", 9),

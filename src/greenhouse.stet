@@ -2,11 +2,12 @@
 import bytes { Bytes }
 import ./battery { Battery }
 import ./bed { Crop }
+import ./clock
 import ./crew { Crew }
 import ./event { Event }
 import ./floor { Spot }
 import ./garden { Garden }
-import ./journal { Activity, Journal, News, Reading, minutes_per_day }
+import ./journal { Activity, Journal, News, Reading }
 import ./refusal { Refusal }
 import ./rescue
 import ./robot {
@@ -16,9 +17,6 @@ import ./schedule { RobotId, robot_count }
 import ./temperament { Dial, Temperament }
 
 pub const battery_price = 90
-
-const dawn = 6 * 60
-const dusk = 21 * 60
 
 pub type Greenhouse {
   pub readonly now: Size,
@@ -66,12 +64,17 @@ pub fn Greenhouse.new() -> Greenhouse {
     Robot.new(Temperament { caution: 30, generosity: 90, preferred_charge: 100 }, Battery.new(65)),
     Robot.new(Temperament { caution: 15, generosity: 20, preferred_charge: 90 }, Battery.new(90)),
   ]
-  Greenhouse { now: dawn, crew: Crew.new(robots), garden: Garden.starter(), journal: Journal.new() }
+  Greenhouse {
+    now: clock.dawn,
+    crew: Crew.new(robots),
+    garden: Garden.starter(),
+    journal: Journal.new(),
+  }
 }
 
-pub fn Greenhouse.is_morning(self) -> Bool { @now % minutes_per_day == dawn }
+pub fn Greenhouse.is_morning(self) -> Bool { clock.is_dawn(@now) }
 
-pub fn Greenhouse.is_night(self) -> Bool { not (dawn <= @now % minutes_per_day < dusk) }
+pub fn Greenhouse.is_night(self) -> Bool { clock.is_night(@now) }
 
 pub spec fn Greenhouse.has_charged(self, id: RobotId, before: Greenhouse) -> Bool {
   @crew.robots[id].battery.charge > before.crew.robots[id].battery.charge

@@ -1,4 +1,5 @@
 import ./battery { Capacity, Percent }
+import ./clock { dawn, dusk, minutes_per_day }
 import ./floor { Column }
 import ./soundness
 import ./temperament { Caution, PreferredCharge }
@@ -197,7 +198,7 @@ fn Greenhouse.run_until(edit self, is_done: fn(Garden) -> Bool) -> Text {
     @tick()
   }
 
-  wording.clock(@now)
+  wording.time_of_day(@now)
 }
 
 test "a robot that's on its way to a bed follows it nearer" {

@@ -1,11 +1,11 @@
 // What has happened lately: the last day, minute by minute, and the latest news.
 import bytes { Bytes }
 import ./bed { Crop }
+import ./clock { minutes_per_day }
 import ./event { Event }
 import ./floor
 import ./schedule { RobotId, robot_count }
 
-pub const minutes_per_day = 24 * 60
 const news_kept = 20
 
 // A robot at the socket is `queuing` if it wants to charge and it isn't its turn.

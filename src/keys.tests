@@ -1,7 +1,7 @@
 import extra/tui
+import ./clock { minutes_per_day }
 import ./floor { Spot }
 import ./greenhouse { battery_price }
-import ./journal { minutes_per_day }
 import ./testing/fixtures { full_diary, tile }
 import ./testing/player { Player }
 import ./testing/times { at, run_for, run_to }

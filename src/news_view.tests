@@ -26,7 +26,7 @@ test "any item of news is shown whole, with its day" (minute: u32, event: Event)
   }
 
   expect frame.text().trim()
-    == "Day {minute / 1_440 + 1} {wording.clock(minute)}  {wording.headline(story)}"
+    == "Day {minute / 1_440 + 1} {wording.time_of_day(minute)}  {wording.headline(story)}"
 }
 
 test "a lost crop is red in the news" {

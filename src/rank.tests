@@ -1,6 +1,6 @@
+import ./clock { minutes_per_day }
 import ./floor { Spot }
 import ./greenhouse { Greenhouse, battery_price }
-import ./journal { minutes_per_day }
 import ./testing/dials { Dials, set_dials }
 import ./testing/player { Player }
 import ./testing/times { run_for }

@@ -1,5 +1,5 @@
 // When a refusal comes and goes on the screen.
-import ./journal { minutes_per_day }
+import ./clock { minutes_per_day }
 import ./testing/fixtures { tile }
 import ./testing/player { Player }
 import ./testing/times { at, run_for }

@@ -1,9 +1,9 @@
 // What has to be true of a saved garden, beyond its types' claims. Playing keeps all of it true.
+import ./clock { minutes_per_day }
 import ./diary { Diary }
 import ./floor
 import ./garden { Garden }
 import ./greenhouse { Greenhouse }
-import ./journal { minutes_per_day }
 import ./robot { Robot }
 import ./schedule { Schedule }
 

@@ -1,12 +1,13 @@
 // The booking strip. Left of now, each robot's lane plots its charge. Right of now, it shows the
 // turn that the robot holds. The socket's lane puts all of their turns together.
 import extra/tui { Frame, Run, Style }
+import ./battery
+import ./clock { minutes_per_day }
 import ./greenhouse { Greenhouse }
-import ./journal { Reading, minutes_per_day }
+import ./journal { Reading }
 import ./palette
 import ./schedule { RobotId, robot_count }
 import ./wording
-import ./battery
 
 pub const height = robot_count + 2
 
@@ -63,7 +64,7 @@ fn draw_ruler(edit frame: Frame, now: Int) {
     minute = minute_of(cell, now)
     is_clear_of_now = not (-8 < cell < 2)
     if minute % 60 == 0 and is_clear_of_now {
-      frame.put(column_of(frame, cell), 0, "┬{wording.clock(minute)}", palette.muted)
+      frame.put(column_of(frame, cell), 0, "┬{wording.time_of_day(minute)}", palette.muted)
     }
   }
 

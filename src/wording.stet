@@ -1,10 +1,11 @@
 // How the game's state is put into words.
 import ./advice { Advice }
 import ./bed { Bed, Crop }
+import ./clock
 import ./event { Story }
 import ./floor { Spot }
 import ./greenhouse { Greenhouse }
-import ./journal { Journal, minutes_per_day }
+import ./journal { Journal }
 import ./rank
 import ./reach
 import ./refusal { Refusal }
@@ -19,14 +20,12 @@ pub table name(id: RobotId) -> Str {
 
 pub fn initial(id: RobotId) -> Str { name(id).first_bytes(1) }
 
-pub fn clock(minute: Int) -> Text {
-  of_day = minute.floor_mod(minutes_per_day)
+pub fn time_of_day(minute: Int) -> Text {
+  of_day = clock.since_midnight(minute)
   "{(of_day / 60).zero_pad(2)}:{(of_day % 60).zero_pad(2)}"
 }
 
-pub fn day(minute: Int) -> Int { minute / minutes_per_day + 1 }
-
-pub fn day_and_time(minute: Int) -> Text { "Day {day(minute)} {clock(minute)}" }
+pub fn day_and_time(minute: Int) -> Text { "Day {clock.day(minute)} {time_of_day(minute)}" }
 
 pub fn excuse(reason: Refusal) -> Text {
   match reason {

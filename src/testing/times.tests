@@ -1,7 +1,7 @@
 // Naming a minute, and playing on to it.
 import ../app { App }
+import ../clock { minutes_per_day }
 import ../greenhouse { Greenhouse }
-import ../journal { minutes_per_day }
 
 pub fn at(day: Int, hour: Int, minute: Int = 0) -> Int {
   (day - 1) * minutes_per_day + hour * 60 + minute
