@@ -1,9 +1,7 @@
 // What has happened lately: the last day, minute by minute, and the latest news.
 import bytes { Bytes }
-import ./bed { Crop }
 import ./clock { minutes_per_day }
 import ./event { Event }
-import ./floor
 import ./schedule { RobotId, robot_count }
 
 const news_kept = 20
@@ -14,7 +12,8 @@ pub type Activity = working | charging | queuing | resting | stranded
 pub data Reading { activity: Activity, percent: Int }
 pub data News { minute: Int, event: Event }
 
-data Entry {
+// What happened in one minute.
+pub data Entry {
   readings: [Reading; robot_count],
   coins: Int = 0,
   losses: Int = 0,
@@ -22,7 +21,12 @@ data Entry {
 }
 
 // `best_day` is the most coins that any 24 hours have earned.
-pub type Journal { day: Deque<Entry>, pub readonly news: List<News>, pub readonly best_day: Int }
+pub type Journal {
+  pub readonly day: Deque<Entry>,
+  pub readonly news: List<News>,
+  pub readonly best_day: Int,
+}
+
 pub Journal is Bytes
 
 pub fn Journal.new() -> Journal { Journal { day: Deque(), news: [], best_day: 0 } }
@@ -84,23 +88,4 @@ pub fn Journal.socket_percent(self) -> Int {
 
 fn Journal.percent_of_day(self, matches: fn(Entry) -> Bool) -> Int {
   if @day.is_empty() { 0 } else { @day.count(matches) * 100 / @day.size }
-}
-
-// Whether a journal that has been read from a save could have been kept up to `now`. That minute
-// hasn't been played, so its only news is what the player's orders have made.
-pub fn Journal.is_sound(self, now: Int) -> Bool {
-  @day.size <= minutes_per_day
-    and @day.all(entry => entry.is_sound())
-    and @best_day >= @coins_in_last_day()
-    and @news.all(
-      item => 0 <= item.minute < now or (item.minute == now and item.event is :gave_up(_))
-    )
-}
-
-fn Entry.is_sound(self) -> Bool {
-  @readings.count(reading => reading.activity is :charging) <= 1
-    and @readings.all(reading => 0 <= reading.percent <= 100)
-    and Crop.all.any(crop => 0 <= @coins <= robot_count * crop.worth)
-    and 0 <= @losses <= floor.columns * floor.rows
-    and 0 <= @strandings <= robot_count
 }

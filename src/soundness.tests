@@ -30,3 +30,13 @@ test "a save is refused if its diary doesn't lead up to its garden" {
 
   expect decode(forged(raw)) fails :unsound
 }
+
+test "a minute can have earned what three melons are worth, and no more" {
+  var raw = second_morning()
+  raw.greenhouse.journal.best_day = 1_000
+  raw.greenhouse.journal.day[0].coins = 48
+  expect decode(forged(raw)) succeeds
+
+  raw.greenhouse.journal.day[0].coins = each(-1, 49)
+  expect decode(forged(raw)) fails :unsound
+}
