@@ -2,9 +2,6 @@
 import ./robot { Robot }
 import ./temperament { Dial }
 
-// Below this, a battery's age matters more than the robot's caution.
-const worn_health = 60
-
 pub type Advice = new_battery | more_caution
 
 pub fn after_stranding(robot: Robot) -> Advice? {
@@ -12,6 +9,6 @@ pub fn after_stranding(robot: Robot) -> Advice? {
   claim if result == :new_battery { robot.battery.health() < 100 }
   claim if result == :more_caution { robot.temperament.caution < 40 }
 
-  if robot.battery.health() < worn_health { return :new_battery }
+  if robot.battery.is_worth_replacing() { return :new_battery }
   if robot.temperament.caution < Dial.caution.highest { :more_caution } else { none }
 }

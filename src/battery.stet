@@ -38,6 +38,12 @@ pub fn Battery.percent(self) -> Int { @charge * 100 / @capacity }
 // Returns the percentage of its original capacity that it still has.
 pub fn Battery.health(self) -> Int { (@capacity * 100).ceil_div(new_capacity) }
 
+// The table shows poor health in red, and a stranding's advice is a new battery if the old one is
+// worth replacing. They're meant to differ at just 60%, where the red comes first.
+pub fn Battery.has_poor_health(self) -> Bool { @health() <= 60 }
+
+pub fn Battery.is_worth_replacing(self) -> Bool { @health() < 60 }
+
 // Returns the joules that it holds when it's this full.
 pub fn Battery.share(self, percent: Percent) -> Size { @capacity * percent / 100 }
 

@@ -35,6 +35,12 @@ test "health is rounded up, so a battery is as good as new until it has lost a w
   expect Battery.new(50, one_point_down).health() == 99
 }
 
+test "health is poor from 60% down, and a battery is worth replacing from 59%" {
+  batteries = [61, 60, 59].map(health => Battery.new(50, new_capacity * health / 100))
+  expect batteries.map(battery => battery.has_poor_health()) == [false, true, true]
+  expect batteries.map(battery => battery.is_worth_replacing()) == [false, false, true]
+}
+
 test "a battery that lies flat wears out, but never to nothing" {
   var battery = Battery.new(0)
   for _ in 0..10_000 { battery = battery.drained(0) }

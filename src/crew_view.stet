@@ -11,9 +11,6 @@ pub const height = robot_count + 1
 const gauge_width = 6
 const headings = "         charge      health caution generous prefers  doing"
 
-// Health is shown in red from here down, where a battery no longer reaches the far beds.
-const poor_health = 60
-
 pub fn draw(edit frame: Frame, greenhouse: Greenhouse, selected: RobotId) {
   frame.put(0, 0, headings, palette.muted)
   for id, robot in greenhouse.crew.robots {
@@ -39,6 +36,6 @@ fn append_battery(edit frame: Frame, battery: Battery) {
   frame.append("▁".repeat(gauge_width - halves.ceil_div(2)), palette.muted)
   frame.append("{battery.percent()}%".pad_start(5), level)
 
-  health = if battery.health() <= poor_health { palette.alarm } else { palette.plain }
+  health = if battery.has_poor_health() { palette.alarm } else { palette.plain }
   frame.append("{battery.health()}% ".pad_start(8), health)
 }
