@@ -1,6 +1,7 @@
 import ./battery { Capacity, Percent }
 import ./clock { dawn, dusk, minutes_per_day }
 import ./floor { Column }
+import ./garden { with_coins }
 import ./soundness
 import ./temperament { Caution, PreferredCharge }
 import ./testing/dials { Dials, set_dials }
@@ -169,10 +170,10 @@ test "a battery can be bought once the old one is worn and there are coins for i
   var greenhouse = Greenhouse.new()
   expect greenhouse.buy_battery(id) fails :battery_is_new
   run_for(edit greenhouse, 2 * minutes_per_day)
-  greenhouse.garden = Garden.empty(89)
+  greenhouse.garden = with_coins(greenhouse.garden, 89)
   expect greenhouse.buy_battery(id) fails :costs(90)
 
-  greenhouse.garden = Garden.empty(90)
+  greenhouse.garden = with_coins(greenhouse.garden, 90)
   before = greenhouse
   greenhouse.buy_battery(id)
   expect greenhouse.garden.coins == 0
