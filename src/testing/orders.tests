@@ -51,8 +51,10 @@ pub fn give(edit app: App, orders: [Order]) {
   }
 }
 
+// With no such bed, it presses m twice at `to`. An order mustn't depend on where the cursor was
+// left, since two games that are given the same orders may differ in that.
 fn move_bed(edit app: App, from: Spot?, to: Spot) {
-  app.cursor = from else app.cursor
+  app.cursor = from else to
   app.clear_mark()
   app.mark_or_move()
   app.cursor = to
