@@ -12,8 +12,10 @@ import ./testing/times { at, run_for }
 import ./wording
 
 // This is for testing/fixtures, since only this module can put a greenhouse together.
-pub fn assemble(crew: Crew, garden: Garden, now: Size = dawn) -> Greenhouse {
-  Greenhouse { now, crew, garden, journal: Journal.new() }
+pub fn assemble(robots: [Robot; robot_count], garden: Garden, now: Size = dawn) -> Greenhouse {
+  require robots.all(robot => robot.state is :free)
+
+  Greenhouse { now, crew: Crew.new(robots), garden, journal: Journal.new() }
 }
 
 // Returns a greenhouse with three like robots, and a bed on every tile of these columns.

@@ -1,6 +1,5 @@
 // Robots, schedules, gardens, greenhouses and a diary for tests to start from.
 import ../battery { Battery, Percent }
-import ../crew { Crew }
 import ../diary { Diary }
 import ../floor { Column, Row, Spot }
 import ../garden { Garden, with_coins }
@@ -46,7 +45,7 @@ pub fn garden_with(columns: [Column]) -> Garden {
 }
 
 pub fn without_beds(robots: [Robot; robot_count]) -> Greenhouse {
-  assemble(Crew.new(robots), Garden.empty(0))
+  assemble(robots, Garden.empty(0))
 }
 
 // Returns a new game, but with batteries that are worn out, and just the coins to replace one.
@@ -57,13 +56,16 @@ pub fn worn_out_greenhouse() -> Greenhouse {
     robot = Robot.new(robot.temperament, Battery.new(10, battery.worn_out_capacity))
   }
 
-  assemble(Crew.new(robots), with_coins(start.garden, battery_price))
+  assemble(robots, with_coins(start.garden, battery_price))
 }
 
 // Returns seven mornings, without the time that it takes to play them.
 pub fn full_diary() -> Diary {
   start = Greenhouse.new()
   var diary = Diary.new(start)
-  for day in 2..=7 { diary.add(assemble(start.crew, start.garden, at(day, 6))) }
+  for day in 2..=7 {
+    diary.add(assemble(start.crew.robots, start.garden, at(day, 6)))
+  }
+
   diary
 }
