@@ -33,7 +33,7 @@ const first_day = [
   "     1    10          0       30        0       0           0      0%",
 ]
 
-const second_morning = [
+const strip_on_day_2 = [
   " Turns ───────┬04:00──────┬05:00─────now───────────┬07:00──────┬08:00───────────",
   " Acorn  ▅▄▄▃▃▃▂▂▂▂▃▄▅▅▅▅▄▄▃▃▃▂▂▂▃▄▅▅▅▅┃             ░▒▒▒░             waits   4%",
   " Basil  ▅▆▆▇▇▆▆▅▅▄▄▄▃▃▅▅▆▆▇▇▇▇▆▆▆▅▅▅▅▆┃░                              waits   6%",
@@ -61,7 +61,7 @@ test "the first few minutes go as shown, even if the player is a little slow to 
     _ = window.wait_for("Day 2 07:")
     expect_lines(window.press("d"), first_day)
     screen = window.press("\ry")
-    expect_lines(screen, second_morning)
+    expect_lines(screen, strip_on_day_2)
     expect window.leave(:quit) == 0
 
     window = Window.new("practice")

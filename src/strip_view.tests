@@ -151,8 +151,8 @@ test "every minute that a robot charged or lay stranded is on the strip" (
 }
 
 test "that holds for a reckless crew, which keeps getting stranded" {
-  reckless = Temperament { caution: 0, generosity: 100, preferred_charge: 70 }
-  expect check_past([reckless; 3], 3 * 24 * 60) >= 5
+  bold_and_generous = Temperament { caution: 0, generosity: 100, preferred_charge: 70 }
+  expect check_past([bold_and_generous; 3], 3 * 24 * 60) >= 5
 }
 
 // Returns the past and the future of the socket's lane.
