@@ -1,17 +1,13 @@
 import ./app { App }
-import ./testing/orders { Orders, give }
+import ./testing/orders { Order, Orders, give }
 
-test "a garden reopens as it was left, but paused, and plays on as it would have" (
-  earlier: Orders,
-  speed: Speed,
-  later: Orders,
-) {
-  set_time_limit(120s)
+fn expect_reopens_as_left(earlier: Orders, speed: Speed, later: Orders) {
   var app = App.new()
   give(edit app, earlier)
   (app.speed, app.dialog) = (speed, :quit)
   var reopened = App.reopen(app.name, decode(encode(app.to_save())))
-  expect reopened == App { ..app, is_paused: true, dialog: none, marked: none, refusal: none }
+  expect reopened
+    == App { ..app, is_paused: true, dialog: none, marked: none, refusal: none, due_save: none }
 
   (app.speed, reopened.speed) = (:normal, :normal)
   give(edit app, later)
@@ -19,6 +15,19 @@ test "a garden reopens as it was left, but paused, and plays on as it would have
 
   // Unlike `==`, the bytes go by the order of the beds, which breaks ties between chores.
   expect encode(reopened.to_save()) == encode(app.to_save())
+}
+
+test "a garden reopens as it was left, but paused, and plays on as it would have" (
+  earlier: Orders,
+  speed: Speed,
+  later: Orders,
+) {
+  set_time_limit(120s)
+  expect_reopens_as_left(earlier, speed, later)
+}
+
+test "so does one that's left at 06:00 on day 2, while that morning's save is due" {
+  expect_reopens_as_left(List.filled(6, Order.wait(240)), :fast, [:wait(60)])
 }
 
 // Returns the bytes of a garden that's a minute old, so that there are few enough to try them all.
