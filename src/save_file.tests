@@ -93,12 +93,14 @@ test "a garden is refused while it's open in another game, and others aren't" {
 
 test "of three games that start on a garden at once, just one gets it" {
   on_machine(() => {
-    exit_codes = simulate(only: [], () => {
-      games = [0, 1, 2].map(_ => start_command("", has_terminal: true))
-      games.filter_map(game => game.wait_for_exit(5s))
+    games = simulate(only: [], () => {
+      started = [0, 1, 2].map(_ => start_command("", has_terminal: true))
+      for game in started { _ = game.wait_for_exit(5s) }
+      started
     })
 
-    expect exit_codes == [1, 1]
+    // The simulation can hold a game up for longer than those waits, so this looks once it's over.
+    expect games.filter_map(game => game.wait_for_exit(1s)) == [1, 1]
   })
 }
 
