@@ -191,20 +191,31 @@ test "a game whose lock was deleted doesn't save over a second game's play" {
   })
 }
 
-// A running game, and what the save held when that game last read or saved it.
-type Rival { window: Window, seen: List<u8>? }
+// A running game, what the save held when that game last read or saved it, and its selected robot.
+type Rival { window: Window, seen: List<u8>?, selected: Int }
+
+fn selected_in(contents: List<u8>?) -> Int {
+  save.decode(contents else panic("there's no save")).selected
+}
 
 fn Rival.open() -> Rival? {
   game = start_command("", has_terminal: true)
   if game.wait_for_exit(100ms) is not none { return none }
-  Rival { window: Window { game, pane: tui.Pane.new(80, 24, 0) }, seen: read_file_bytes(home_save) }
+
+  seen = read_file_bytes(home_save)
+  Rival {
+    window: Window { game, pane: tui.Pane.new(80, 24, 0) },
+    seen,
+    selected: selected_in(seen),
+  }
 }
 
-// Has it save something new, by going back or by leaving. That has to work just if it replaces
-// nothing that it hasn't seen.
+// Has it select the next robot and save, by going back or by leaving. That has to work just if it
+// replaces nothing that it hasn't seen.
 fn Rival.play_and_save(edit self, is_leaving: Bool) {
   before = read_file_bytes(home_save)
   _ = @window.press("\t")
+  @selected = (@selected + 1) % 3
   is_saved = if is_leaving {
     @window.leave(:quit) == 0
   } else {
@@ -214,7 +225,7 @@ fn Rival.play_and_save(edit self, is_leaving: Bool) {
   after = read_file_bytes(home_save)
   expect is_saved == (before is none or before == @seen)
   if is_saved {
-    expect after is not none and after != @seen
+    expect selected_in(after) == @selected
     @seen = after
   } else {
     expect after == before
@@ -224,10 +235,7 @@ fn Rival.play_and_save(edit self, is_leaving: Bool) {
 type RivalStep = open(after: Deletion?) | delete(Deletion) | save(nth: u8) | leave(nth: u8)
 type RivalSteps = List<RivalStep> where it.size <= 10
 
-test "whatever is deleted, and however games take turns, a save replaces only what it has seen" (
-  steps: RivalSteps,
-) {
-  set_time_limit(120s)
+fn expect_rivals_take_turns(steps: RivalSteps) {
   on_machine(() => {
     var rivals: List<Rival> = [Rival.open() else panic("the first game was refused")]
     for step in steps {
@@ -248,6 +256,17 @@ test "whatever is deleted, and however games take turns, a save replaces only wh
 
     for edit rival in rivals { rival.play_and_save(is_leaving: true) }
   })
+}
+
+test "whatever is deleted, and however games take turns, a save replaces only what it has seen" (
+  steps: RivalSteps,
+) {
+  set_time_limit(120s)
+  expect_rivals_take_turns(steps)
+}
+
+test "a game may save again once the other's save has come round to the bytes that it read" {
+  expect_rivals_take_turns([:open(:lock), :save(0), :save(0), :save(1), :save(1)])
 }
 
 test "if a second game plays and leaves at any point in the first's save, just one of them saves" {
